@@ -1,0 +1,25 @@
+# Notes
+
+## Open questions
+The brief leaves these open. Each says what the service does until the owner decides otherwise.
+
+- **What is a tower?** Here it's a building of its own. Copying one makes a new building, which may
+  gain and lose floors on the way. Towers that share a podium share nothing once they're copied.
+- **What happens to a button or a parking floor whose landing is removed?** The button is removed
+  and the parking floor is cleared, and the reply lists both. Neither is moved to a nearby floor,
+  since nobody chose that.
+- **Which revision is "the last approved one"?** The latest that was approved before the one being
+  read. An installer who skipped some can ask for the differences from an earlier one.
+- **Do controllers count stops from 0 or from 1?** Here the lowest stop is 1, and a floor with a
+  front and a rear door is one stop.
+
+## Rules that must always hold
+1. A car's stops are numbered 1, 2, 3… from its lowest floor up, whatever the labels say.
+2. Inserting or relabeling a floor never changes where a button takes me, where the car parks, or
+   where it returns in an emergency.
+3. No setting points at a landing that its car doesn't serve.
+4. A car always has an emergency return. That landing can't be removed until an engineer has named
+   another that the car serves.
+5. An installer only gets tables that a reviewer approved, and what was approved never changes.
+6. The differences leave out nothing that changed, and list nothing that didn't.
+7. An edit is saved whole or not at all, and engineers who work at once don't lose each other's work.
