@@ -17,7 +17,7 @@ pub Role is Json
 pub Role is Row
 
 // The first migration adds this account.
-const admin_id: Str = "1"
+const admin_id = 1
 
 data TokenOwner is Row { id: Int, role: Role }
 
@@ -28,7 +28,7 @@ pub fn sign_in(request: http.SignInRequest, admin_token: keys.Key) -> auth.SignI
   }
 
   if proof is not none {
-    return auth.by_proof_lookup(proof, _ => :found(copy admin_id, Int(Role.admin)))
+    return auth.by_proof_lookup(proof, _ => :found("{admin_id}", Int(Role.admin)))
   }
 
   auth.by_hash(request.bearer(), hash => {
@@ -48,4 +48,9 @@ Accounts is tables.OfMember {
 
 pub fn accounts(admin: Staff<Text>) -> sql.Writable<Accounts, sql.Everyone> {
   Accounts.whole().for_staff(admin)
+}
+
+// The first admin is left out, so that changing ADMIN_TOKEN always ends that account's last token.
+pub fn token_holders(admin: Staff<Text>) -> sql.Writable<Accounts, sql.Everyone> {
+  accounts(admin).where("id <> {admin_id}")
 }

@@ -1,6 +1,6 @@
 import keys
 import server/scenarios { anonymous }
-import /src/scenes { admin, test_keys, with_server }
+import /src/scenes { admin, hire, test_keys, with_server }
 
 with scenarios
 with Keys, keys.KeyChecks = test_keys()
@@ -10,5 +10,30 @@ test "the admin adds accounts with a known role" {
     expect admin().post("/accounts", `{"name":"Aino","role":"engineer"}`).status() == 201
     expect admin().post("/accounts", `{"name":"Aino","role":"owner"}`).status() == 400
     expect anonymous().post("/accounts", `{"name":"Aino","role":"admin"}`).status() == 401
+  })
+}
+
+test "nobody else manages accounts" {
+  with_server(() => {
+    for role in ["installer", "engineer", "reviewer"] {
+      client = hire(role, role)
+      expect client.get("/accounts").status() == 403
+      expect client.post("/accounts", `{"name":"Me too","role":"reviewer"}`).status() == 403
+      expect client.post("/accounts/2/token", "").status() == 403
+      expect client.delete("/accounts/2/token").status() == 403
+    }
+
+    expect admin().get("/accounts").int_at("items.size") == 4
+  })
+}
+
+test "a token stops working once it's replaced or revoked" {
+  with_server(() => {
+    (aino, eero) = (hire("Aino", "admin"), hire("Eero", "admin"))
+    expect aino.get("/accounts").status() == 200 and eero.get("/accounts").status() == 200
+    expect admin().post("/accounts/2/token", "").status() == 201
+    expect admin().delete("/accounts/3/token").status() == 204
+    expect aino.get("/accounts").status() == 401 and eero.get("/accounts").status() == 401
+    expect admin().post("/accounts/1/token", "").status() == 404
   })
 }
