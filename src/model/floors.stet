@@ -1,0 +1,97 @@
+// A building's floors, from the lowest to the highest.
+import unicode
+import ./ids { FloorId }
+import ./refusal { Refusal }
+
+pub const max_floors = 250
+
+pub type Label = Text where is_label(it), "must have 1 to 16 printable characters"
+
+// Millimeters above the building's datum.
+pub type Height = Int where -5_000_000 <= it <= 5_000_000
+
+pub data Floor { id: FloorId, label: Label, height_mm: Height }
+
+// What's left out stays as it is.
+pub data FloorUpdate { id: FloorId, label: Label? = none, height_mm: Height? = none }
+
+fn is_label(text: Str) -> Bool {
+  text.char_count() <= 16
+    and not unicode.trim(text).is_empty()
+    and not text.chars.any(char => char.is_unsafe_to_print())
+}
+
+pub type Floors { pub readonly all: List<Floor>, next_id: Int }
+  claim every upper in 0..@all.size {
+    every lower in 0..upper {
+      @all[lower].height_mm < @all[upper].height_mm and @all[lower].id != @all[upper].id
+    }
+  }
+
+  // A removed floor's id is never given to another.
+  claim every floor in @all { Int(floor.id) < @next_id }
+  claim every method { @next_id >= old @next_id }
+
+pub fn Floors.new() -> Floors { Floors { all: [], next_id: 1 } }
+
+pub fn Floors.has(self, id: FloorId) -> Bool { @all.any(floor => floor.id == id) }
+
+pub fn Floors.insert(edit self, label: Label, height_mm: Height) -> FloorId {
+  claim if fails { self == old self }
+  claim every floor in old @all { @all.has(floor) }
+  claim if succeeds {
+    not (old self).has(result) and @all.has(Floor { id: result, label, height_mm })
+  }
+
+  if @all.size >= max_floors { fail Refusal.too_many_floors }
+  if @all.first_where(floor => floor.height_mm == height_mm) is some(other) {
+    fail Refusal.height_taken(other.id)
+  }
+
+  new = Floor { id: FloorId(@next_id), label, height_mm }
+  if repeats_a_label(@all + [new]) { fail Refusal.label_repeated }
+
+  @all.insert(@all.find_where(floor => floor.height_mm > height_mm) else @all.size, new)
+  @next_id += 1
+  new.id
+}
+
+pub fn Floors.remove(edit self, id: FloorId) {
+  claim fails == not (old self).has(id)
+  claim if fails { self == old self } else { @all == (old @all).filter(floor => floor.id != id) }
+
+  if not @has(id) { fail Refusal.unknown_floor(id) }
+  @all.retain(floor => floor.id != id)
+}
+
+// The updates apply together, so two floors can swap labels, and all the floors above a new storey
+// can rise to make room for it. No floor may pass another.
+pub fn Floors.update(edit self, updates: [FloorUpdate]) {
+  claim if fails { self == old self }
+  claim @all.size == (old @all).size and every at, floor in @all { floor.id == (old @all)[at].id }
+
+  var by_id = Map<FloorId, FloorUpdate>()
+  for update in updates {
+    if not @has(update.id) { fail Refusal.unknown_floor(update.id) }
+    if by_id.has(update.id) { fail Refusal.floor_repeated(update.id) }
+    by_id[update.id] = update
+  }
+
+  updated = @all.map(floor => Floor {
+    id: floor.id,
+    label: by_id.get(floor.id)?.label else floor.label,
+    height_mm: by_id.get(floor.id)?.height_mm else floor.height_mm,
+  })
+
+  if not rises(updated) { fail Refusal.floors_reordered }
+  if repeats_a_label(updated) { fail Refusal.label_repeated }
+  @all = updated
+}
+
+fn rises(floors: [Floor]) -> Bool {
+  every at in 1..floors.size { floors[at - 1].height_mm < floors[at].height_mm }
+}
+
+fn repeats_a_label(floors: [Floor]) -> Bool {
+  Set.of(floors.map(floor => unicode.name_key(floor.label))).size < floors.size
+}
