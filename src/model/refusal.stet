@@ -1,3 +1,4 @@
+import ./car { Landing }
 import ./ids { FloorId }
 
 // Why an edit to a plan isn't allowed.
@@ -8,3 +9,8 @@ pub type Refusal =
   | label_repeated
   | floor_repeated(FloorId)
   | floors_reordered
+  | unknown_landing(Landing)
+  | unknown_button(Int)
+  | landing_not_served(Landing)
+  | floor_not_served(FloorId)
+  | emergency_landing(Landing)
