@@ -61,7 +61,7 @@ pub fn Car.apply(edit self, change: CarEdit) {
 
   match change {
     :rename(name) => @name = name
-    :add_landing(landing) => { @landings.add(landing) }
+    :add_landing(landing) => @add_landing(landing)
     :remove_landing(landing) => @remove_landing(landing)
     :set_button(number, landing) => {
       @check_serves(landing)
@@ -87,6 +87,8 @@ fn Car.check_serves(self, landing: Landing) {
   if not @landings.has(landing) { fail Refusal.landing_not_served(landing) }
 }
 
+pub fn Car.add_landing(edit self, landing: Landing) { @landings.add(landing) }
+
 fn Car.remove_landing(edit self, landing: Landing) {
   if not @landings.has(landing) { fail Refusal.unknown_landing(landing) }
   if landing == @emergency_return { fail Refusal.emergency_landing(landing) }
@@ -96,9 +98,22 @@ fn Car.remove_landing(edit self, landing: Landing) {
 // Drops the floor's doors, and the settings that refer to them.
 pub fn Car.forget_floor(edit self, floor: FloorId) {
   require @emergency_return.floor != floor
+  claim every landing: Landing {
+    @landings.has(landing) == ((old @landings).has(landing) and landing.floor != floor)
+  }
+
+  claim @only_lost(floor, old self)
 
   @forget_landing(Landing { floor, side: :front })
   @forget_landing(Landing { floor, side: :rear })
+}
+
+// Every setting of `was` that pointed at another floor is unchanged, and there's no new one.
+pub spec fn Car.only_lost(self, floor: FloorId, was: Car) -> Bool {
+  @emergency_return == was.emergency_return
+    and (@parking == was.parking or (was.parking == floor and @parking is none))
+    and (every number, landing in @buttons { was.buttons.get(number) == landing })
+    and (every number, landing in was.buttons { landing.floor == floor or @buttons.has(number) })
 }
 
 // A setting that loses its landing is dropped. Moving it to a neighbor would send the car to a

@@ -1,5 +1,5 @@
 import ./car { Landing }
-import ./ids { FloorId }
+import ./ids { CarId, FloorId }
 
 // Why an edit to a plan isn't allowed.
 pub type Refusal =
@@ -14,3 +14,7 @@ pub type Refusal =
   | landing_not_served(Landing)
   | floor_not_served(FloorId)
   | emergency_landing(Landing)
+  | emergency_floor(FloorId, CarId)
+  | unknown_car(CarId)
+  | too_many_cars
+  | name_taken(CarId)

@@ -1,0 +1,113 @@
+// A building's floors and cars, and the edits that keep the two in step.
+import unicode
+import ./car { Car, CarEdit, Landing, Name, Side }
+import ./floors { Floor, FloorUpdate, Floors, Height, Label }
+import ./ids { CarId, FloorId }
+import ./refusal { Refusal }
+
+pub const max_cars = 150
+
+pub type Plan { pub readonly floors: Floors, pub readonly cars: Map<CarId, Car>, next_car_id: Int }
+  // No car opens a door at a floor that the building doesn't have.
+  claim every _, car in @cars {
+    every landing in car.landings { @floors.has(landing.floor) }
+  }
+
+  // A removed car's id is never given to another.
+  claim every id, _ in @cars { Int(id) < @next_car_id }
+  claim every method { @next_car_id >= old @next_car_id }
+
+pub fn Plan.new() -> Plan { Plan { floors: Floors(), cars: Map(), next_car_id: 1 } }
+
+// ## Floors
+
+pub data Door { car: CarId, side: Side }
+
+// A car that has no door here passes the floor by, and keeps its stop numbers.
+pub data NewFloor { label: Label, height_mm: Height, doors: List<Door> = [] }
+
+pub fn Plan.insert_floor(edit self, new: NewFloor) -> FloorId {
+  claim if fails { identical(self, old self) }
+
+  // Every floor stays where it was, and every setting still names the same landing.
+  claim every floor in old @floors.all { @floors.all.has(floor) }
+  claim every id, was in old @cars { @cars.get(id) is some(now) and has_same_settings(was, now) }
+
+  for door in new.doors {
+    if not @cars.has(door.car) { fail Refusal.unknown_car(door.car) }
+  }
+
+  floor = @floors.insert(new.label, new.height_mm)
+  for door in new.doors {
+    @cars[door.car].add_landing(Landing { floor, side: door.side })
+  }
+
+  floor
+}
+
+spec fn has_same_settings(was: Car, now: Car) -> Bool {
+  identical(now.buttons, was.buttons)
+    and now.parking == was.parking
+    and now.emergency_return == was.emergency_return
+}
+
+pub fn Plan.update_floors(edit self, updates: [FloorUpdate]) {
+  claim identical(@cars, old @cars)
+
+  @floors.update(updates)
+}
+
+pub fn Plan.remove_floor(edit self, floor: FloorId) {
+  claim if fails { identical(self, old self) }
+  claim succeeds
+    == ((old @floors).has(floor)
+      and every _, car in old @cars { car.emergency_return.floor != floor })
+
+  claim if succeeds { not @floors.has(floor) }
+  claim every id, was in old @cars { @cars.get(id) is some(now) and now.only_lost(floor, was) }
+
+  for id, car in @cars {
+    if car.emergency_return.floor == floor { fail Refusal.emergency_floor(floor, id) }
+  }
+
+  @floors.remove(floor)
+  for _, edit car in @cars { car.forget_floor(floor) }
+}
+
+// ## Cars
+
+pub data NewCar { name: Name, landings: List<Landing>, emergency_return: Landing }
+
+pub fn Plan.add_car(edit self, new: NewCar) -> CarId {
+  if @cars.size >= max_cars { fail Refusal.too_many_cars }
+  id = CarId(@next_car_id)
+  @check_name_is_free(new.name, id)
+  for landing in new.landings { @check_has_floor(landing.floor) }
+
+  @cars[id] = Car(new.name, Set.of(new.landings), new.emergency_return)
+  @next_car_id += 1
+  id
+}
+
+pub fn Plan.edit_car(edit self, id: CarId, change: CarEdit) {
+  if not @cars.has(id) { fail Refusal.unknown_car(id) }
+  if change is :rename(name) { @check_name_is_free(name, id) }
+  if change is :add_landing(landing) { @check_has_floor(landing.floor) }
+  @cars[id].apply(change)
+}
+
+pub fn Plan.remove_car(edit self, id: CarId) {
+  if not @cars.has(id) { fail Refusal.unknown_car(id) }
+  @cars.retain((other, _) => other != id)
+}
+
+fn Plan.check_has_floor(self, floor: FloorId) {
+  if not @floors.has(floor) { fail Refusal.unknown_floor(floor) }
+}
+
+fn Plan.check_name_is_free(self, name: Str, wanted_by: CarId) {
+  key = unicode.name_key(name)
+  for id, car in @cars {
+    if id != wanted_by and unicode.name_key(car.name) == key { fail Refusal.name_taken(id) }
+  }
+}

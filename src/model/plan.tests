@@ -1,0 +1,60 @@
+import ./samples { express, front, local, mezzanine, office, rear }
+
+test "a new floor gets just the doors that were asked for" {
+  var plan = office()
+  expect plan.insert_floor(mezzanine()) == FloorId(5)
+  expect plan.cars[local].landings.difference(office().cars[local].landings).keys() == [rear(5)]
+  expect plan.cars[express] == office().cars[express]
+}
+
+test "a floor isn't added if one of its doors names no car" {
+  var plan = office()
+  plan.remove_car(local)
+  expect plan.insert_floor(mezzanine()) fails :unknown_car(_)
+  expect plan.floors == office().floors
+}
+
+test "a removed floor takes its doors, buttons and parking from every car" {
+  var plan = office()
+  plan.remove_floor(FloorId(4))
+  expect plan.cars[local].buttons.keys() == [1, 2, 3, 4]
+  expect plan.cars[express].buttons.keys() == [1]
+  expect plan.cars.all((_, car) => car.parking is none and not car.stops_at(FloorId(4)))
+}
+
+test "the lobby stays until every car returns somewhere else" {
+  var plan = office()
+  for car in [local, express] {
+    expect plan.remove_floor(FloorId(2)) fails :emergency_floor(_, _)
+    plan.edit_car(car, :set_emergency_return(front(4)))
+  }
+
+  plan.remove_floor(FloorId(2))
+  expect not plan.floors.has(FloorId(2))
+}
+
+test "a car's doors have to be on the building's floors" {
+  var plan = office()
+  expect plan.edit_car(local, :add_landing(front(9))) fails :unknown_floor(_)
+  expect plan.add_car(NewCar {
+    name: "Goods",
+    landings: [front(9)],
+    emergency_return: front(9),
+  }) fails :unknown_floor(_)
+}
+
+test "no two cars share a name" {
+  var plan = office()
+  expect plan.edit_car(express, :rename("LOCAL")) fails :name_taken(_)
+  plan.edit_car(local, :rename("LOCAL"))
+  expect plan.cars[local].name == "LOCAL"
+}
+
+test "a building has up to 150 cars, and a removed car's id isn't used again" {
+  var plan = office()
+  spare = NewCar { name: "Spare", landings: [front(1)], emergency_return: front(1) }
+  for n in 3..=150 { _ = plan.add_car(NewCar { ..spare, name: "{n}" }) }
+  expect plan.add_car(spare) fails :too_many_cars
+  plan.remove_car(CarId(150))
+  expect plan.add_car(spare) == CarId(151)
+}
