@@ -28,10 +28,7 @@ pub data NewFloor { label: Label, height_mm: Height, doors: List<Door> = [] }
 
 pub fn Plan.insert_floor(edit self, new: NewFloor) -> FloorId {
   claim if fails { identical(self, old self) }
-
-  // Every floor stays where it was, and every setting still names the same landing.
-  claim every floor in old @floors.all { @floors.all.has(floor) }
-  claim every id, was in old @cars { @cars.get(id) is some(now) and has_same_settings(was, now) }
+  claim @keeps_floors_and_settings_of(old self)
 
   for door in new.doors {
     if not @cars.has(door.car) { fail Refusal.unknown_car(door.car) }
@@ -43,6 +40,13 @@ pub fn Plan.insert_floor(edit self, new: NewFloor) -> FloorId {
   }
 
   floor
+}
+
+// Every floor stays where it was, and every setting still names the same landing. passenger.stet
+// proves what follows from this for the cars' tables.
+pub spec fn Plan.keeps_floors_and_settings_of(self, was: Plan) -> Bool {
+  (every floor in was.floors.all { @floors.all.has(floor) })
+    and every id, car in was.cars { @cars.get(id) is some(now) and has_same_settings(car, now) }
 }
 
 spec fn has_same_settings(was: Car, now: Car) -> Bool {
