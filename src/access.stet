@@ -1,12 +1,15 @@
 // Who is calling, and which rows they may reach. A statement takes each table from one of these
 // functions, and each asks for the kind of caller that may use it.
 
+import error
 import json { Json }
 import keys
 import sql { Row }
 import server/auth
 import server/http { MaybeStaff, SignedIn, Staff }
+import server/row_ids { Id }
 import server/tables
+import server/verbs
 
 // ## Callers
 
@@ -37,6 +40,30 @@ pub fn sign_in(request: http.SignInRequest, admin_token: keys.Key) -> auth.SignI
   })
 }
 
+pub check Engineer { pub id: Int }
+
+pub Engineer is verbs.Caller<Text> {
+  checks = ["engineer"]
+  fn admit(take by: SignedIn<Text>, _: (), edit _: verbs.NoDatabase) -> Engineer {
+    Engineer { id: account_with_role(by, [:engineer]) }
+  }
+}
+
+// Someone who may see work that isn't approved yet.
+pub check Planner { pub id: Int }
+
+pub Planner is verbs.Caller<Text> {
+  checks = ["engineer_or_reviewer"]
+  fn admit(take by: SignedIn<Text>, _: (), edit _: verbs.NoDatabase) -> Planner {
+    Planner { id: account_with_role(by, [:engineer, :reviewer]) }
+  }
+}
+
+fn account_with_role(caller: SignedIn<Text>, allowed: [Role]) -> Int {
+  if not allowed.any(role => Int(role) == caller.role) { fail error.forbidden() }
+  caller.id.to_int() else panic("sign_in gives an account's number")
+}
+
 // ## Tables
 
 pub type Accounts {}
@@ -54,3 +81,21 @@ pub fn accounts(admin: Staff<Text>) -> sql.Writable<Accounts, sql.Everyone> {
 pub fn token_holders(admin: Staff<Text>) -> sql.Writable<Accounts, sql.Everyone> {
   accounts(admin).where("id <> {admin_id}")
 }
+
+pub type Buildings {}
+Buildings is tables.Shared { name = "building" }
+
+pub Buildings is row_ids.Table {
+  Key = Int
+  fn column() -> row_ids.Column { Buildings.whole().ids_in("id") }
+}
+
+pub data Building is Json, Row { id: Id<Buildings>, name: Text }
+
+// These rows leave out the draft, which an installer mustn't see.
+pub fn buildings(_: SignedIn<Text>) -> sql.Rows<Building> {
+  "select id, name from {Buildings.rows()}"
+}
+
+pub fn drafts(_: Planner) -> sql.Rows<Buildings> { Buildings.rows().read_only() }
+pub fn drafts_to_edit(_: Engineer) -> sql.Writable<Buildings, sql.Everyone> { Buildings.rows() }

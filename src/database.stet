@@ -21,5 +21,12 @@ pub Migrations is db.Schema {
         insert into account (name, role) values ('admin', 'admin')
         """,
     ),
+
+    // A plan is one document, since its rules span its floors and cars. It's checked against those
+    // whenever it's read.
+    db.step(
+      "create_building",
+      "create table building (id bigserial primary key, name text not null, draft jsonb not null)",
+    ),
   ]
 }

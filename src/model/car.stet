@@ -1,4 +1,5 @@
 // One car's doors and settings.
+import json { Json }
 import ./ids { FloorId }
 import ./refusal { Refusal }
 
@@ -23,6 +24,8 @@ pub type Car {
   claim @landings.has(@emergency_return)
   claim every _, landing in @buttons { @landings.has(landing) }
   claim if @parking is some(floor) { has_door_at(@landings, floor) }
+
+pub Car is Json
 
 fn has_door_at(landings: Set<Landing>, floor: FloorId) -> Bool {
   landings.has(Landing { floor, side: :front }) or landings.has(Landing { floor, side: :rear })

@@ -1,4 +1,5 @@
 // A building's floors, from the lowest to the highest.
+import json { Json }
 import unicode
 import ./ids { FloorId }
 import ./refusal { Refusal }
@@ -22,6 +23,7 @@ fn is_label(text: Str) -> Bool {
 }
 
 pub type Floors { pub readonly all: List<Floor>, next_id: Int }
+  // allow(slow-guard): only our own saved plans are read, and those have at most max_floors.
   claim every upper in 0..@all.size {
     every lower in 0..upper {
       @all[lower].height_mm < @all[upper].height_mm and @all[lower].id != @all[upper].id
@@ -31,6 +33,8 @@ pub type Floors { pub readonly all: List<Floor>, next_id: Int }
   // A removed floor's id is never given to another.
   claim every floor in @all { Int(floor.id) < @next_id }
   claim every method { @next_id >= old @next_id }
+
+pub Floors is Json
 
 pub fn Floors.new() -> Floors { Floors { all: [], next_id: 1 } }
 

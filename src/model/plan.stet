@@ -1,4 +1,5 @@
 // A building's floors and cars, and the edits that keep the two in step.
+import json { Json }
 import unicode
 import ./car { Car, CarEdit, Landing, Name, Side }
 import ./floors { Floor, FloorUpdate, Floors, Height, Label }
@@ -16,6 +17,8 @@ pub type Plan { pub readonly floors: Floors, pub readonly cars: Map<CarId, Car>,
   // A removed car's id is never given to another.
   claim every id, _ in @cars { Int(id) < @next_car_id }
   claim every method { @next_car_id >= old @next_car_id }
+
+pub Plan is Json { is_saved = true }
 
 pub fn Plan.new() -> Plan { Plan { floors: Floors(), cars: Map(), next_car_id: 1 } }
 

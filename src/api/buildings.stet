@@ -1,0 +1,37 @@
+import json { Json }
+import server/db { Page, Tx }
+import server/http { Created, SignedIn }
+import server/owned
+import server/verbs { Verbs }
+import /src/access { Building, Engineer, Planner }
+import /src/drafts
+import /src/model/plan { Plan }
+import ./plan_view { PlanView }
+
+pub fn add_routes(edit router: http.Router<Text>) {
+  router.read("GET /buildings", list_buildings)
+  router.change("POST /buildings", add_building)
+  router.change("PATCH /buildings/:building", rename_building)
+  router.query("GET /buildings/:building/draft", show_draft)
+}
+
+type Name = Text where 1 <= it.char_count() <= 100
+data Named is Json { name: Name }
+
+fn list_buildings(caller: SignedIn<Text>, paging: owned.Wanted<100>) -> Page<Building> {
+  db.page<Building>(access.buildings(caller), "id", paging.page())
+}
+
+fn add_building(engineer: Engineer, edit tx: Tx, new: Named) -> Created<Building> {
+  Created(drafts.add_building(edit tx, engineer, new.name, Plan()))
+}
+
+fn rename_building(engineer: Engineer, edit tx: Tx, building: Int, new: Named) {
+  tx.must_change(
+    "update {access.drafts_to_edit(engineer)} set name = {new.name} where id = {building}"
+  )
+}
+
+fn show_draft(planner: Planner, edit tx: Tx, building: Int) -> PlanView {
+  PlanView(drafts.load(edit tx, planner, building))
+}
