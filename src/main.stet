@@ -11,11 +11,13 @@ import server/http
 import ./access { Role }
 import ./api/accounts
 import ./api/buildings
+import ./api/floors
 import ./database
 
 fn add_routes(edit router: http.Router<Text>) {
   accounts.add_routes(edit router)
   buildings.add_routes(edit router)
+  floors.add_routes(edit router)
   router.health("/healthz", () => true)
 }
 

@@ -27,3 +27,15 @@ pub fn hire(name: Str, role: Str) -> TestClient {
   id = admin().post("/accounts", body).int_at("id")
   with_token(name, admin().post("/accounts/{id}/token", "").text_at("token"))
 }
+
+// Adds building 1, whose floors 1 to 3 are labeled K, 1 and 2, and returns its engineer.
+pub fn building_with_floors() -> TestClient {
+  aino = hire("Aino", "engineer")
+  expect aino.post("/buildings", `{"name":"Torni"}`).status() == 201
+  for at, label in ["K", "1", "2"] {
+    floor = json.object().put("label", label).put("height_mm", (at - 1) * 6000).finish()
+    expect aino.post("/buildings/1/floors", floor).int_at("id") == at + 1
+  }
+
+  aino
+}

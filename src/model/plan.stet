@@ -28,6 +28,7 @@ pub data Door { car: CarId, side: Side }
 
 // A car that has no door here passes the floor by, and keeps its stop numbers.
 pub data NewFloor { label: Label, height_mm: Height, doors: List<Door> = [] }
+pub NewFloor is Json
 
 pub fn Plan.insert_floor(edit self, new: NewFloor) -> FloorId {
   claim if fails { identical(self, old self) }

@@ -1,0 +1,68 @@
+import keys
+import tasks
+import server/scenarios { TestClient, kill, start }
+import /src/scenes { building_with_floors, hire, test_keys, with_server }
+import ./plan_view { PlanView }
+
+with scenarios
+with Keys, keys.KeyChecks = test_keys()
+
+const path: Str = "/buildings/1/floors"
+
+fn labels(client: TestClient) -> Text {
+  draft = json.decode<PlanView>(client.get("/buildings/1/draft").body)
+  draft.floors.map(floor => "{floor.label}").join(" ")
+}
+
+test "floors are inserted, relabeled and removed, and that outlasts a restart" {
+  with_server(() => {
+    aino = building_with_floors()
+    expect aino.post(path, `{"label":"M","height_mm":3000}`).body == `{"id":4,"cars":[]}`
+    expect labels(aino) == "K 1 M 2"
+    expect aino.patch(path, `{"floors":[{"id":4,"label":"2"},{"id":3,"label":"3"}]}`).status()
+      == 200
+    expect aino.delete("{path}/1").status() == 200
+
+    kill()
+    start([])
+    expect labels(aino) == "1 2 3"
+  })
+}
+
+test "a refused edit says why, and saves nothing" {
+  with_server(() => {
+    aino = building_with_floors()
+    expect aino.post(path, `{"label":"M","height_mm":0}`).text_at("code") == "height_taken"
+    expect aino.post(path, `{"label":"k","height_mm":1}`).text_at("code") == "label_repeated"
+    expect aino.post(path, `{"label":" ","height_mm":1}`).text_at("field") == "label"
+    expect aino.post(path, `{"label":"M","height_mm":5000001}`).text_at("field") == "height_mm"
+    expect aino.post("/buildings/2/floors", `{"label":"M","height_mm":1}`).status() == 404
+    expect aino.delete("{path}/9").text_at("code") == "unknown_floor"
+
+    passing = `{"floors":[{"id":1,"label":"P"},{"id":2,"height_mm":7000}]}`
+    expect aino.patch(path, passing).text_at("code") == "floors_reordered"
+    expect labels(aino) == "K 1 2"
+  })
+}
+
+test "engineers who insert floors at the same time lose none of them" {
+  with_server(() => {
+    engineers = [building_with_floors(), hire("Eero", "engineer")]
+    statuses = tasks.map_index(6, n => {
+      floor = json.object().put("label", "{n + 3}").put("height_mm", 9000 + n * 3000).finish()
+      engineers[n % 2].post(path, floor).status()
+    })
+
+    expect statuses.all(status => status == 201)
+    expect labels(engineers[0]) == "K 1 2 3 4 5 6 7 8"
+  })
+}
+
+test "a retry gets the first reply, even if that was lost" {
+  with_server(() => {
+    aino = building_with_floors().with_header("idempotency-key", "mezzanine")
+    _ = simulate(only: [:lost_reply], () => aino.post(path, `{"label":"M","height_mm":3000}`))
+    expect aino.post(path, `{"label":"M","height_mm":3000}`).int_at("id") == 4
+    expect labels(aino) == "K 1 M 2"
+  })
+}
