@@ -11,6 +11,7 @@ import server/http
 import ./access { Role }
 import ./api/accounts
 import ./api/buildings
+import ./api/cars
 import ./api/floors
 import ./database
 
@@ -18,6 +19,7 @@ fn add_routes(edit router: http.Router<Text>) {
   accounts.add_routes(edit router)
   buildings.add_routes(edit router)
   floors.add_routes(edit router)
+  cars.add_routes(edit router)
   router.health("/healthz", () => true)
 }
 

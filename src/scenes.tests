@@ -39,3 +39,21 @@ pub fn building_with_floors() -> TestClient {
 
   aino
 }
+
+// It has a button for each floor's front door, and a rear door at the top, where it parks.
+pub const car_a: Str =
+  `{"name":"A","parking_floor":3,"emergency_return":{"floor":2,"side":"front"},`
+    + `"landings":[{"floor":1,"side":"front"},{"floor":2,"side":"front"},`
+    + `{"floor":3,"side":"front"},{"floor":3,"side":"rear"}],`
+    + `"buttons":[{"number":1,"landing":{"floor":1,"side":"front"}},`
+    + `{"number":2,"landing":{"floor":2,"side":"front"}},`
+    + `{"number":3,"landing":{"floor":3,"side":"front"}}]}`
+
+pub const mezzanine: Str = `{"label":"M","height_mm":3000,"doors":[{"car":1,"side":"rear"}]}`
+
+// Like building_with_floors, with car_a as car 1.
+pub fn building_with_a_car() -> TestClient {
+  aino = building_with_floors()
+  expect aino.post("/buildings/1/cars", car_a).int_at("id") == 1
+  aino
+}

@@ -1,6 +1,6 @@
 // A plan as the API shows it.
 import json { Json }
-import /src/model/car { Car, Landing }
+import /src/model/car { ButtonNumber, Car, Landing }
 import /src/model/floors { Floor }
 import /src/model/ids { CarId, FloorId }
 import /src/model/plan { Plan }
@@ -17,7 +17,7 @@ pub data CarView {
   emergency_return: Landing,
 }
 
-pub data ButtonView { number: Int, landing: Landing }
+pub data ButtonView { number: ButtonNumber, landing: Landing }
 
 pub fn PlanView.new(plan: Plan) -> PlanView {
   PlanView { floors: plan.floors.all, cars: plan.cars.map((id, car) => view_car(id, car)) }

@@ -6,9 +6,11 @@ import ./refusal { Refusal }
 pub type Name = Text where 1 <= it.char_count() <= 100
 
 pub type Side = front | rear
+pub Side is Json
 
 // Where a car opens a door: one side of one floor.
 pub data Landing { floor: FloorId, side: Side }
+pub Landing is Json
 
 // A button's place on the car's panel, which has nothing to do with its stop's number.
 pub type ButtonNumber = Int where 1 <= it <= 500

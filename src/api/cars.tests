@@ -1,0 +1,94 @@
+import keys
+import tasks
+import server/scenarios { Reply, TestClient }
+import /src/scenes {
+  building_with_a_car, building_with_floors, car_a, hire, mezzanine, test_keys, with_server,
+}
+
+with scenarios
+with Keys, keys.KeyChecks = test_keys()
+
+const path: Str = "/buildings/1/cars/1"
+const return_to_cellar: Str = `{"emergency_return":{"floor":1,"side":"front"}}`
+
+fn draft(client: TestClient) -> Reply { client.get("/buildings/1/draft") }
+
+test "a car's name, doors, buttons and parking floor are edited, and then it's removed" {
+  with_server(() => {
+    aino = building_with_a_car()
+    expect aino.put("{path}/landings/1/rear", "").status() == 200
+    expect aino.put("{path}/buttons/7", `{"floor":1,"side":"rear"}`).status() == 200
+    expect aino.delete("{path}/buttons/2").status() == 200
+    expect aino.delete("{path}/landings/1/front").status() == 200
+    expect aino.patch(path, `{"name":"Hissi 1"}`).text_at("cars.0.differences.name.before") == "A"
+    expect draft(aino).int_at("cars.0.parking_floor") == 3
+    expect draft(aino).json_at("cars.0.buttons")
+      == `[{"number":3,"landing":{"floor":3,"side":"front"}},`
+        + `{"number":7,"landing":{"floor":1,"side":"rear"}}]`
+
+    expect aino.patch(path, `{"parking_floor":null}`).status() == 200
+    expect not draft(aino).contains("parking_floor")
+    expect aino.delete(path).text_at("cars.0.status") == "removed"
+    expect aino.delete(path).text_at("code") == "unknown_car"
+  })
+}
+
+test "an edit's reply lists what was renumbered or dropped" {
+  with_server(() => {
+    aino = building_with_a_car()
+    inserted = aino.post("/buildings/1/floors", mezzanine)
+    expect inserted.json_at("cars.0.differences.parking")
+      == `{"before":{"stop":3,"floor":3,"label":"2"},"after":{"stop":4,"floor":3,"label":"2"}}`
+
+    removed = aino.delete("/buildings/1/floors/3")
+    expect removed.json_at("cars.0.differences.parking")
+      == `{"before":{"stop":4,"floor":3,"label":"2"}}`
+    expect removed.json_at("cars.0.differences.buttons")
+      == `[{"before":{"number":3,"destination":{"stop":4,"floor":3,"label":"2","side":"front"}}}]`
+  })
+}
+
+test "the emergency return's door and floor stay until another that the car serves is named" {
+  with_server(() => {
+    aino = building_with_a_car()
+    expect aino.delete("/buildings/1/floors/2").text_at("code") == "emergency_return"
+    expect aino.delete("{path}/landings/2/front").text_at("code") == "emergency_return"
+    expect aino.patch(path, `{"emergency_return":null}`).status() == 400
+    expect aino.patch(path, `{"emergency_return":{"floor":1,"side":"rear"}}`).text_at("error")
+      == "The car has no rear door at floor 1."
+
+    expect aino.patch(path, return_to_cellar).status() == 200
+    expect aino.delete("/buildings/1/floors/2").status() == 200
+  })
+}
+
+test "a request that's refused partway saves nothing" {
+  with_server(() => {
+    aino = building_with_a_car()
+    (before, car_b) = (draft(aino).body, car_a.replace(`"A"`, `"B"`))
+    bad_parking = car_b.replace(`"parking_floor":3`, `"parking_floor":9`)
+    expect aino.post("/buildings/1/cars", bad_parking).text_at("code") == "floor_not_served"
+    repeated = car_b.replace(`"number":2`, `"number":1`)
+    expect aino.post("/buildings/1/cars", repeated).text_at("code") == "button_repeated"
+    expect aino.patch(path, `{"name":"B","parking_floor":9}`).status() == 409
+    expect aino.patch(path, `{}`).text_at("code") == "empty_update"
+    expect draft(aino).body == before
+  })
+}
+
+test "when a floor is removed and named for emergency return at once, only one of those happens" {
+  with_server(() => {
+    (aino, eero) = (building_with_a_car(), hire("Eero", "engineer"))
+    remover = each(0, 1)
+    statuses = tasks.map_index(2, n => {
+      if n == remover {
+        aino.delete("/buildings/1/floors/1").status()
+      } else {
+        eero.patch(path, return_to_cellar).status()
+      }
+    })
+
+    expect statuses.sorted() == [200, 409]
+    expect draft(aino).int_at("cars.0.emergency_return.floor") == draft(aino).int_at("floors.0.id")
+  })
+}
