@@ -49,6 +49,15 @@ pub Engineer is verbs.Caller<Text> {
   }
 }
 
+pub check Reviewer { pub id: Int }
+
+pub Reviewer is verbs.Caller<Text> {
+  checks = ["reviewer"]
+  fn admit(take by: SignedIn<Text>, _: (), edit _: verbs.NoDatabase) -> Reviewer {
+    Reviewer { id: account_with_role(by, [:reviewer]) }
+  }
+}
+
 // Someone who may see work that isn't approved yet.
 pub check Planner { pub id: Int }
 
@@ -67,20 +76,18 @@ fn account_with_role(caller: SignedIn<Text>, allowed: [Role]) -> Int {
 // ## Tables
 
 pub type Accounts {}
+Accounts is tables.Shared { name = "account" }
 
-Accounts is tables.OfMember {
-  name = "account"
-  member_column = "id"
-}
-
-pub fn accounts(admin: Staff<Text>) -> sql.Writable<Accounts, sql.Everyone> {
-  Accounts.whole().for_staff(admin)
-}
+pub fn accounts(_: Staff<Text>) -> sql.Writable<Accounts, sql.Everyone> { Accounts.rows() }
 
 // The first admin is left out, so that changing ADMIN_TOKEN always ends that account's last token.
 pub fn token_holders(admin: Staff<Text>) -> sql.Writable<Accounts, sql.Everyone> {
   accounts(admin).where("id <> {admin_id}")
 }
+
+pub data Colleague is Row { id: Int, name: Text }
+
+pub fn colleagues(_: Planner) -> sql.Rows<Colleague> { "select id, name from {Accounts.rows()}" }
 
 pub type Buildings {}
 Buildings is tables.Shared { name = "building" }
@@ -99,3 +106,16 @@ pub fn buildings(_: SignedIn<Text>) -> sql.Rows<Building> {
 
 pub fn drafts(_: Planner) -> sql.Rows<Buildings> { Buildings.rows().read_only() }
 pub fn drafts_to_edit(_: Engineer) -> sql.Writable<Buildings, sql.Everyone> { Buildings.rows() }
+
+pub type Revisions {}
+Revisions is tables.Shared { name = "revision" }
+
+pub fn revisions(_: Planner) -> sql.Rows<Revisions> { Revisions.rows().read_only() }
+
+pub fn revisions_to_submit(_: Engineer) -> sql.Writable<Revisions, sql.Everyone> {
+  Revisions.rows()
+}
+
+pub fn revisions_to_review(_: Reviewer) -> sql.Writable<Revisions, sql.Everyone> {
+  Revisions.rows()
+}

@@ -1,5 +1,6 @@
 // The database's tables, and the rules that it enforces itself.
 import server/db
+import server/db_rules
 import server/idempotency_sql
 
 pub type Migrations {}
@@ -28,5 +29,38 @@ pub Migrations is db.Schema {
       "create_building",
       "create table building (id bigserial primary key, name text not null, draft jsonb not null)",
     ),
+
+    // Only one revision waits for review at a time. So nothing can be approved between the one that
+    // a reviewer reads and the one that its differences are taken from.
+    db.step(
+      "create_revision",
+      """
+        create table revision (
+          building_id bigint not null references building,
+          number bigint not null,
+          plan jsonb not null,
+          note text not null,
+          status text not null check (status in ('pending', 'approved', 'rejected', 'superseded')),
+          engineer_id bigint not null references account,
+          submitted_at timestamptz not null default now(),
+          reviewer_id bigint references account,
+          reviewed_at timestamptz,
+          comment text,
+          primary key (building_id, number),
+          constraint verdict_has_reviewer
+            check ((status in ('approved', 'rejected')) = (reviewer_id is not null)),
+          constraint reviewed_by_another check (reviewer_id <> engineer_id));
+        create unique index one_pending_revision on revision (building_id) where status = 'pending'
+        """,
+    ),
+    db_rules.on_update(
+      "revision_is_final",
+      "revision",
+      """
+        old.status = 'pending' and new.plan = old.plan
+          and new.building_id = old.building_id and new.number = old.number
+        """,
+    ),
+    db_rules.on_delete("revision_is_kept", "revision", "false"),
   ]
 }

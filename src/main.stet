@@ -13,6 +13,7 @@ import ./api/accounts
 import ./api/buildings
 import ./api/cars
 import ./api/floors
+import ./api/revisions
 import ./database
 
 fn add_routes(edit router: http.Router<Text>) {
@@ -20,6 +21,7 @@ fn add_routes(edit router: http.Router<Text>) {
   buildings.add_routes(edit router)
   floors.add_routes(edit router)
   cars.add_routes(edit router)
+  revisions.add_routes(edit router)
   router.health("/healthz", () => true)
 }
 

@@ -2,7 +2,7 @@
 import json
 import keys { FakeKeys }
 import server/db { Schema }
-import server/scenarios { TestClient, as_user }
+import server/scenarios { Reply, TestClient, as_user }
 import server/test_db
 import ./database
 import ./main as server
@@ -56,4 +56,14 @@ pub fn building_with_a_car() -> TestClient {
   aino = building_with_floors()
   expect aino.post("/buildings/1/cars", car_a).int_at("id") == 1
   aino
+}
+
+// Returns the number of building 1's new revision.
+pub fn submit_draft(engineer: TestClient) -> Int {
+  engineer.post("/buildings/1/revisions", `{"note":"From the architect"}`).int_at("number")
+}
+
+pub fn give_verdict(reviewer: TestClient, number: Int, verdict: Str) -> Reply {
+  body = json.object().put("verdict", verdict).put("comment", "Checked").finish()
+  reviewer.post("/buildings/1/revisions/{number}/review", body)
 }

@@ -1,0 +1,100 @@
+import keys
+import tasks
+import server/scenarios { TestClient }
+import server/test_db
+import /src/scenes { building_with_a_car, give_verdict, hire, submit_draft, test_keys, with_server }
+
+with scenarios
+with Keys, keys.KeyChecks = test_keys()
+
+// The oldest comes first.
+fn statuses(client: TestClient) -> List<Status> {
+  listed = json.decode<List<Revision>>(client.get("/buildings/1/revisions").json_at("items"))
+  listed.map(revision => revision.status).reversed()
+}
+
+test "a revision records who submitted it and who reviewed it" {
+  with_server(() => {
+    (aino, riitta) = (building_with_a_car(), hire("Riitta", "reviewer"))
+    expect give_verdict(riitta, submit_draft(aino), "approve").body
+      == `{"number":1,"status":"approved"}`
+
+    listed = riitta.get("/buildings/1/revisions")
+    expect listed.text_at("items.0.submitted_by") == "Aino"
+    expect listed.text_at("items.0.note") == "From the architect"
+    expect listed.text_at("items.0.reviewed_by") == "Riitta"
+    expect listed.text_at("items.0.comment") == "Checked"
+    expect riitta.get("/buildings/2/revisions").status() == 404
+    expect give_verdict(riitta, 2, "approve").status() == 404
+  })
+}
+
+test "a verdict is final, and a new revision supersedes one that has none" {
+  with_server(() => {
+    (aino, riitta) = (building_with_a_car(), hire("Riitta", "reviewer"))
+    for verdict in ["approve", "reject"] { _ = give_verdict(riitta, submit_draft(aino), verdict) }
+    expect submit_draft(aino) == 3 and submit_draft(aino) == 4
+    for number in 1..=3 {
+      for verdict in ["approve", "reject"] {
+        expect give_verdict(riitta, number, verdict).text_at("code") == "not_pending"
+      }
+    }
+
+    expect give_verdict(aino, 4, "approve").status() == 403
+    expect statuses(aino) == [:approved, :rejected, :superseded, :pending]
+  })
+}
+
+test "of two reviewers who answer at once, the one who is told so decides" {
+  with_server(() => {
+    (aino, reviewers) =
+      (building_with_a_car(), [hire("Riitta", "reviewer"), hire("Risto", "reviewer")])
+    number = submit_draft(aino)
+    replies =
+      tasks.map_index(2, n => give_verdict(reviewers[n], number, Verdict.all[n].name).status())
+    expect replies.sorted() == [200, 409]
+    expect statuses(aino) == [if replies[0] == 200 { :approved } else { :rejected }]
+  })
+}
+
+test "submissions that race an approval get their own numbers, and don't undo it" {
+  with_server(() => {
+    (aino, riitta) = (building_with_a_car(), hire("Riitta", "reviewer"))
+    (first, approver) = (submit_draft(aino), each(0..3))
+    replies = tasks.map_index(3, n => {
+      if n == approver {
+        give_verdict(riitta, first, "approve")
+      } else {
+        aino.post("/buildings/1/revisions", `{}`)
+      }
+    })
+
+    outcome: Status = if replies[approver].status() == 200 { :approved } else { :superseded }
+    expect statuses(aino) == [outcome, :superseded, :pending]
+  })
+}
+
+test "the database itself refuses to rewrite a revision, or to let its engineer approve it" {
+  with_server(() => {
+    aino = building_with_a_car()
+    _ = give_verdict(hire("Riitta", "reviewer"), submit_draft(aino), "approve")
+    _ = submit_draft(aino)
+
+    expect is_saved("update revision set note = 'Reworded' where number = 2")
+    expect not is_saved("update revision set status = 'rejected' where number = 1")
+    expect not is_saved("update revision set plan = 'null' where number = 2")
+    expect not is_saved("update revision set status = 'approved' where number = 2")
+    expect not is_saved(
+      "update revision set status = 'approved', reviewer_id = engineer_id where number = 2"
+    )
+    expect not is_saved("delete from revision where number = 1")
+  })
+}
+
+fn is_saved(statement: sql.Statement) -> Bool {
+  with db.Pool = db.new_pool(), db.Db = test_db.of_scene() {
+    db.transaction(tx => tx.execute(statement)) catch _ { return false }
+  }
+
+  true
+}
