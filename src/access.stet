@@ -119,3 +119,8 @@ pub fn revisions_to_submit(_: Engineer) -> sql.Writable<Revisions, sql.Everyone>
 pub fn revisions_to_review(_: Reviewer) -> sql.Writable<Revisions, sql.Everyone> {
   Revisions.rows()
 }
+
+// These are the only plans that an installer can reach.
+pub fn approved_revisions() -> sql.Rows<Revisions> {
+  Revisions.rows().where("status = 'approved'").read_only()
+}

@@ -14,6 +14,7 @@ import ./api/buildings
 import ./api/cars
 import ./api/floors
 import ./api/revisions
+import ./api/tables
 import ./database
 
 fn add_routes(edit router: http.Router<Text>) {
@@ -22,6 +23,7 @@ fn add_routes(edit router: http.Router<Text>) {
   floors.add_routes(edit router)
   cars.add_routes(edit router)
   revisions.add_routes(edit router)
+  tables.add_routes(edit router)
   router.health("/healthz", () => true)
 }
 

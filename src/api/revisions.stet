@@ -9,9 +9,12 @@ import server/row
 import server/verbs { Verbs }
 import /src/access { Engineer, Planner, Reviewer }
 import /src/drafts
+import /src/history
+import ./plan_view { PlanView }
 
 pub fn add_routes(edit router: http.Router<Text>) {
   router.query("GET /buildings/:building/revisions", list_revisions)
+  router.query("GET /buildings/:building/revisions/:number/plan", show_plan)
   router.change("POST /buildings/:building/revisions", submit)
   router.change("POST /buildings/:building/revisions/:number/review", review)
 }
@@ -47,6 +50,11 @@ fn list_revisions(
     from {access.revisions(planner)} where building_id = {building}
     """
   tx.page<Revision>(rows, "number desc", paging.page())
+}
+
+fn show_plan(planner: Planner, edit tx: Tx, building: Int, number: Int) -> PlanView {
+  revision = error.found(history.find(edit tx, access.revisions(planner), building, number))
+  PlanView(revision.plan.value)
 }
 
 data Submission is Json { note: Remark = "" }

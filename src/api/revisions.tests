@@ -24,6 +24,7 @@ test "a revision records who submitted it and who reviewed it" {
     expect listed.text_at("items.0.note") == "From the architect"
     expect listed.text_at("items.0.reviewed_by") == "Riitta"
     expect listed.text_at("items.0.comment") == "Checked"
+    expect riitta.get("/buildings/1/revisions/1/plan").body == aino.get("/buildings/1/draft").body
     expect riitta.get("/buildings/2/revisions").status() == 404
     expect give_verdict(riitta, 2, "approve").status() == 404
   })

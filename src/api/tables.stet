@@ -1,0 +1,68 @@
+// Each car's table, with its differences from the last approved one.
+import error
+import json { Json }
+import server/db { Tx }
+import server/http { SignedIn }
+import server/verbs { Verbs }
+import /src/access { Planner }
+import /src/drafts
+import /src/history { Snapshot }
+import /src/model/differences { Sheet, sheet_for, sheets }
+import /src/model/ids { CarId }
+import /src/model/plan { Plan }
+
+pub fn add_routes(edit router: http.Router<Text>) {
+  router.query("GET /buildings/:building/tables", approved_tables)
+  router.query("GET /buildings/:building/revisions/:number/tables", revision_tables)
+  router.query("GET /buildings/:building/draft/tables", draft_tables)
+}
+
+// `since` is for a controller that missed a revision, and still has an older table.
+data Wanted is http.Query { car: CarId? = none, since: Int? = none }
+
+// The draft has no `revision`. If nothing was approved earlier, there's no `compared_with`.
+data Tables is Json { revision: Int?, compared_with: Int?, cars: List<Sheet> }
+
+fn approved_tables(_: SignedIn<Text>, edit tx: Tx, building: Int, wanted: Wanted) -> Tables {
+  approved = history.latest(edit tx, access.approved_revisions(), building)
+    else fail error.new(404, "Building {building} has no approved revision.", "nothing_approved")
+  make_tables(edit tx, building, approved.number, approved.plan.value, wanted)
+}
+
+fn revision_tables(
+  planner: Planner,
+  edit tx: Tx,
+  building: Int,
+  number: Int,
+  wanted: Wanted,
+) -> Tables {
+  revision = error.found(history.find(edit tx, access.revisions(planner), building, number))
+  make_tables(edit tx, building, number, revision.plan.value, wanted)
+}
+
+fn draft_tables(planner: Planner, edit tx: Tx, building: Int, wanted: Wanted) -> Tables {
+  draft = drafts.load(edit tx, planner, building)
+  make_tables(edit tx, building, none, draft, wanted)
+}
+
+fn make_tables(edit tx: Tx, building: Int, revision: Int?, plan: Plan, wanted: Wanted) -> Tables {
+  baseline = find_baseline(edit tx, building, revision, wanted.since)
+  earlier = baseline?.plan.value else Plan()
+  cars: List<Sheet> = match wanted.car {
+    some(car) => [error.found(sheet_for(earlier, plan, car))]
+    none => sheets(earlier, plan)
+  }
+
+  Tables { revision, compared_with: baseline?.number, cars }
+}
+
+fn find_baseline(edit tx: Tx, building: Int, revision: Int?, since: Int?) -> Snapshot? {
+  var earlier = access.approved_revisions()
+  if revision is some(number) { earlier = earlier.where("number < {number}") }
+  chosen = since else return history.latest(edit tx, earlier, building)
+  error.check_field(
+    "since",
+    history.find(edit tx, earlier, building, chosen),
+    "must be an earlier revision that was approved",
+  )
+}
