@@ -5,7 +5,7 @@ import sql { Row }
 import server/db { Tx }
 import server/row
 import ./access { Building, Engineer, Planner }
-import ./model/differences { Sheet, sheets }
+import ./model/differences { Sheet, affected_sheets }
 import ./model/plan { Plan }
 import ./model/refusal { Refusal }
 
@@ -34,7 +34,7 @@ pub fn change<T: Owned>(
   before = lock(edit tx, engineer, building)
   var after = copy before
   outcome = apply(edit after) catch refusal { fail refusal.error() }
-  affected = sheets(before, after).filter(sheet => sheet.status != :unchanged)
+  affected = affected_sheets(before, after)
 
   tx.must_change("""
     update {access.drafts_to_edit(engineer)} set draft = {json.AsText(after)} where id = {building}

@@ -12,6 +12,7 @@ import ./access { Role }
 import ./api/accounts
 import ./api/buildings
 import ./api/cars
+import ./api/copies
 import ./api/floors
 import ./api/revisions
 import ./api/tables
@@ -22,6 +23,7 @@ fn add_routes(edit router: http.Router<Text>) {
   buildings.add_routes(edit router)
   floors.add_routes(edit router)
   cars.add_routes(edit router)
+  copies.add_routes(edit router)
   revisions.add_routes(edit router)
   tables.add_routes(edit router)
   router.health("/healthz", () => true)

@@ -15,7 +15,7 @@ pub fn add_routes(edit router: http.Router<Text>) {
   router.query("GET /buildings/:building/draft", show_draft)
 }
 
-type Name = Text where 1 <= it.char_count() <= 100
+pub type Name = Text where 1 <= it.char_count() <= 100
 data Named is Json { name: Name }
 
 fn list_buildings(caller: SignedIn<Text>, paging: owned.Wanted<100>) -> Page<Building> {

@@ -32,6 +32,12 @@ pub fn sheets(before: Plan, after: Plan) -> List<Sheet> {
   cars.filter_map(car => sheet_for(before, after, car))
 }
 
+pub fn affected_sheets(before: Plan, after: Plan) -> List<Sheet> {
+  var affected = sheets(before, after)
+  affected.retain(sheet => sheet.status != :unchanged)
+  affected
+}
+
 pub fn sheet_for(before: Plan, after: Plan, car: CarId) -> Sheet? {
   claim (result is not none) == (before.cars.has(car) or after.cars.has(car))
   claim if result is some(sheet) { sheet.car == car and sheet.table == table_of(after, car) }

@@ -1,0 +1,49 @@
+// Copies a tower into a new building, whose floors may differ from the original's.
+import error
+import json { Json }
+import server/db { Tx }
+import server/http { Created }
+import server/verbs { Verbs }
+import /src/access { Engineer }
+import /src/drafts
+import /src/history
+import /src/model/differences { affected_sheets }
+import /src/model/floors { FloorUpdate }
+import /src/model/ids { FloorId }
+import /src/model/plan { NewFloor, Plan }
+import ./buildings { Name }
+import ./edited { Edited }
+
+pub fn add_routes(edit router: http.Router<Text>) {
+  router.change("POST /buildings/:building/copies", copy_tower)
+}
+
+// With no `revision`, it's the draft that's copied.
+data NewTower is Json {
+  name: Name,
+  revision: Int? = none,
+  remove_floors: List<FloorId> = [],
+  update_floors: List<FloorUpdate> = [],
+  insert_floors: List<NewFloor> = [],
+}
+
+// The copy has no revisions, since approving one tower says nothing about another.
+fn copy_tower(engineer: Engineer, edit tx: Tx, building: Int, new: NewTower) -> Created<Edited> {
+  revisions = access.revisions_to_submit(engineer).read_only()
+  original = match new.revision {
+    some(number) => error.found(history.find(edit tx, revisions, building, number)).plan.value
+    none => drafts.lock(edit tx, engineer, building)
+  }
+
+  tower = new.adapt(original) catch refusal { fail refusal.error() }
+  affected = affected_sheets(original, tower)
+  Created(Edited(affected, drafts.add_building(edit tx, engineer, new.name, tower).id.value))
+}
+
+// In this order, each step can free the labels and heights that the next one needs.
+fn NewTower.adapt(self, take plan: Plan) -> Plan {
+  for floor in @remove_floors { plan.remove_floor(floor) }
+  plan.update_floors(@update_floors)
+  for floor in @insert_floors { _ = plan.insert_floor(floor) }
+  plan
+}
