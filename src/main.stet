@@ -39,7 +39,9 @@ pub fn main() {
     fail config.invalid("ADMIN_TOKEN", "it's under 16 bytes, so it could be guessed")
   }
 
-  http_config = http.Config { max_body: 65_536, staff_role: Int(Role.admin) }
+  // The largest car is about 40 KB of JSON, or several times that if it's indented. The largest
+  // building's tables take about as much CPU time as the default limit allows.
+  http_config = http.Config { max_body: 1 << 20, cpu: 5s, staff_role: Int(Role.admin) }
 
   // Check the settings first, since a migration can't be undone.
   http_config.validate(host)
@@ -49,8 +51,7 @@ pub fn main() {
   opened.migrate<database.Migrations>()
 
   // Up to four cores serve requests. They share what's created above, and the database's
-  // connections. Each has its own copy of anything that's created inside this call
-  // (`stet doc SERVICE.cores`).
+  // connections.
   cores.each(config.core_count(port), _ => {
     with Db = opened {
       http.serve(

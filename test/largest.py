@@ -1,0 +1,132 @@
+#!/usr/bin/env python3
+"""Takes the largest building that the limits allow through every route of the built server."""
+import json
+import os
+import secrets
+import subprocess
+import time
+import urllib.error
+import urllib.request
+
+FLOORS, CARS, SIDES = 250, 150, ["front", "rear"]
+ADMIN = secrets.token_hex(16)
+slowest = {}
+
+
+def call(token, method, path, body=None, status=200):
+    request = urllib.request.Request(
+        os.environ["URL"] + path,
+        method=method,
+        data=None if body is None else json.dumps(body).encode(),
+        headers={"Authorization": f"Bearer {token}", "Content-Type": "application/json"},
+    )
+    started = time.monotonic()
+    try:
+        reply = urllib.request.urlopen(request, timeout=60)
+    except urllib.error.HTTPError as refusal:
+        reply = refusal
+    content = reply.read()
+    route = f"{method} {path}"
+    slowest[route] = max(slowest.get(route, (0, 0)), (time.monotonic() - started, len(content)))
+    assert reply.status == status, f"{route}: {reply.status} {content[:300]}"
+    return json.loads(content) if content else None
+
+
+def wait_until_ready():
+    for _ in range(300):
+        try:
+            return urllib.request.urlopen(os.environ["URL"] + "/healthz", timeout=5)
+        except OSError:
+            time.sleep(0.1)
+    raise TimeoutError("the server didn't start")
+
+
+def hire(role):
+    account = call(ADMIN, "POST", "/accounts", {"name": role, "role": role}, 201)
+    return call(ADMIN, "POST", f"/accounts/{account['id']}/token", status=201)["token"]
+
+
+def longest_label(number):
+    return str(number).rjust(16, "𐍈")
+
+
+def build_tower(engineer):
+    call(engineer, "POST", "/buildings", {"name": "Torni"}, 201)
+    for floor in range(1, FLOORS + 2):
+        body = {"label": longest_label(floor), "height_mm": floor * 4000}
+        call(engineer, "POST", "/buildings/1/floors", body, 201 if floor <= FLOORS else 409)
+
+    landings = [{"floor": floor, "side": side} for floor in range(1, FLOORS + 1) for side in SIDES]
+    for car in range(1, CARS + 2):
+        body = {
+            "name": str(car).rjust(100, "ä"),
+            "landings": landings,
+            "buttons": [{"number": at + 1, "landing": to} for at, to in enumerate(landings)],
+            "parking_floor": FLOORS,
+            "emergency_return": landings[-1],
+        }
+        call(engineer, "POST", "/buildings/1/cars", body, 201 if car <= CARS else 409)
+
+
+def change_every_row(engineer):
+    call(engineer, "DELETE", "/buildings/1/floors/1")
+    call(engineer, "DELETE", "/buildings/1/floors/2")
+    doors = [{"car": car, "side": side} for car in range(1, CARS + 1) for side in SIDES]
+    cellar = {"label": "K", "height_mm": 0, "doors": doors}
+    call(engineer, "POST", "/buildings/1/floors", cellar, 201)
+    labels = [{"id": floor, "label": longest_label(floor + 1)} for floor in range(3, FLOORS + 1)]
+    call(engineer, "POST", "/buildings/1/copies", {"name": "Twin", "update_floors": labels}, 201)
+    call(engineer, "PATCH", "/buildings/1/floors", {"floors": labels})
+
+
+def edit_one_car(engineer):
+    car = "/buildings/2/cars/1"
+    call(engineer, "PATCH", car, {"parking_floor": None})
+    call(engineer, "DELETE", f"{car}/landings/3/rear")
+    call(engineer, "PUT", f"{car}/landings/3/rear")
+    call(engineer, "PUT", f"{car}/buttons/1", {"floor": 3, "side": "rear"})
+    call(engineer, "DELETE", f"{car}/buttons/1")
+    call(engineer, "DELETE", car)
+
+
+def approve(engineer, reviewer):
+    number = call(engineer, "POST", "/buildings/1/revisions", {"note": "ä" * 2000}, 201)["number"]
+    revision = f"/buildings/1/revisions/{number}"
+    assert call(reviewer, "GET", f"{revision}/plan") == call(engineer, "GET", "/buildings/1/draft")
+    drafted = call(engineer, "GET", "/buildings/1/draft/tables")
+    assert call(reviewer, "GET", f"{revision}/tables")["cars"] == drafted["cars"]
+    call(reviewer, "POST", f"{revision}/review", {"verdict": "approve"})
+
+
+def check_tables(installer):
+    issued = call(installer, "GET", "/buildings/1/tables")
+    assert (issued["revision"], issued["compared_with"], len(issued["cars"])) == (2, 1, CARS)
+    for sheet in issued["cars"]:
+        stops, buttons = sheet["table"]["stops"], sheet["table"]["buttons"]
+        assert [stop["number"] for stop in stops] == list(range(1, FLOORS))
+        assert [button["number"] for button in buttons] == list(range(5, 2 * FLOORS + 1))
+        assert len(sheet["differences"]["buttons"]) == 2 * FLOORS
+        for button in buttons:
+            reached = stops[button["destination"]["stop"] - 1]
+            assert reached["height_mm"] == (button["number"] + 1) // 2 * 4000
+
+
+def main():
+    server = subprocess.Popen([os.environ["PROGRAM"]], env={**os.environ, "ADMIN_TOKEN": ADMIN})
+    try:
+        wait_until_ready()
+        engineer, reviewer, installer = hire("engineer"), hire("reviewer"), hire("installer")
+        build_tower(engineer)
+        approve(engineer, reviewer)
+        change_every_row(engineer)
+        edit_one_car(engineer)
+        approve(engineer, reviewer)
+        check_tables(installer)
+    finally:
+        server.terminate()
+        server.wait()
+        for route, (seconds, size) in slowest.items():
+            print(f"{seconds:5.2f} s {size:>11,} bytes  {route}")
+
+
+main()
