@@ -99,3 +99,17 @@ fn is_saved(statement: sql.Statement) -> Bool {
 
   true
 }
+
+test "whatever fails, a submission that's retried under its key is saved exactly once" {
+  set_time_limit(5m)
+  with_server(() => {
+    aino = building_with_a_car()
+    _ = submit_draft(aino)
+    retrying = aino.with_header("idempotency-key", "second")
+    _ = simulate(() => retrying.post("/buildings/1/revisions", `{}`))
+    expect statuses(aino) is [:pending] | [:superseded, :pending]
+
+    expect retrying.post("/buildings/1/revisions", `{}`).int_at("number") == 2
+    expect statuses(aino) == [:superseded, :pending]
+  })
+}
