@@ -1,49 +1,15 @@
 #!/usr/bin/env python3
-"""Takes the largest building that the limits allow through every route of the built server."""
-import json
-import os
-import secrets
-import subprocess
-import time
-import urllib.error
-import urllib.request
+"""Takes the largest building that the limits allow through the built server's routes.
+
+It needs PROGRAM, a free PORT, and an empty database in DATABASE_URL.
+"""
+import sys
+from pathlib import Path
+
+sys.path.insert(0, str(Path(__file__).resolve().parent.parent / "test"))
+from support.service import call, hire, running_server, slowest
 
 FLOORS, CARS, SIDES = 250, 150, ["front", "rear"]
-ADMIN = secrets.token_hex(16)
-slowest = {}
-
-
-def call(token, method, path, body=None, status=200):
-    request = urllib.request.Request(
-        os.environ["URL"] + path,
-        method=method,
-        data=None if body is None else json.dumps(body).encode(),
-        headers={"Authorization": f"Bearer {token}", "Content-Type": "application/json"},
-    )
-    started = time.monotonic()
-    try:
-        reply = urllib.request.urlopen(request, timeout=60)
-    except urllib.error.HTTPError as refusal:
-        reply = refusal
-    content = reply.read()
-    route = f"{method} {path}"
-    slowest[route] = max(slowest.get(route, (0, 0)), (time.monotonic() - started, len(content)))
-    assert reply.status == status, f"{route}: {reply.status} {content[:300]}"
-    return json.loads(content) if content else None
-
-
-def wait_until_ready():
-    for _ in range(300):
-        try:
-            return urllib.request.urlopen(os.environ["URL"] + "/healthz", timeout=5)
-        except OSError:
-            time.sleep(0.1)
-    raise TimeoutError("the server didn't start")
-
-
-def hire(role):
-    account = call(ADMIN, "POST", "/accounts", {"name": role, "role": role}, 201)
-    return call(ADMIN, "POST", f"/accounts/{account['id']}/token", status=201)["token"]
 
 
 def longest_label(number):
@@ -112,9 +78,7 @@ def check_tables(installer):
 
 
 def main():
-    server = subprocess.Popen([os.environ["PROGRAM"]], env={**os.environ, "ADMIN_TOKEN": ADMIN})
-    try:
-        wait_until_ready()
+    with running_server():
         engineer, reviewer, installer = hire("engineer"), hire("reviewer"), hire("installer")
         build_tower(engineer)
         approve(engineer, reviewer)
@@ -122,11 +86,9 @@ def main():
         edit_one_car(engineer)
         approve(engineer, reviewer)
         check_tables(installer)
-    finally:
-        server.terminate()
-        server.wait()
-        for route, (seconds, size) in slowest.items():
-            print(f"{seconds:5.2f} s {size:>11,} bytes  {route}")
+
+    for route, (seconds, size) in slowest.items():
+        print(f"{seconds:5.2f} s {size:>11,} bytes  {route}")
 
 
 main()
