@@ -1,6 +1,7 @@
 // Helpers for tests that run the real server beside an empty database.
 import json
 import keys { FakeKeys }
+import tasks
 import server/db { Schema }
 import server/scenarios { Reply, TestClient, as_user }
 import server/test_db
@@ -66,4 +67,10 @@ pub fn submit_draft(engineer: TestClient) -> Int {
 pub fn give_verdict(reviewer: TestClient, number: Int, verdict: Str) -> Reply {
   body = json.object().put("verdict", verdict).put("comment", "Checked").finish()
   reviewer.post("/buildings/1/revisions/{number}/review", body)
+}
+
+// Without spare connections to the database, one request ends while its rival is still connecting,
+// and they never race.
+pub fn open_connections() {
+  _ = tasks.map_index(8, _ => admin().get("/accounts").status())
 }

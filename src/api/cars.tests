@@ -2,7 +2,8 @@ import keys
 import tasks
 import server/scenarios { Reply, TestClient }
 import /src/scenes {
-  building_with_a_car, building_with_floors, car_a, hire, mezzanine, test_keys, with_server,
+  building_with_a_car, building_with_floors, car_a, hire, mezzanine, open_connections, test_keys,
+  with_server,
 }
 
 with scenarios
@@ -80,6 +81,7 @@ test "when a floor is removed and named for emergency return at once, only one o
   with_server(() => {
     (aino, eero) = (building_with_a_car(), hire("Eero", "engineer"))
     remover = each(0, 1)
+    open_connections()
     statuses = tasks.map_index(2, n => {
       if n == remover {
         aino.delete("/buildings/1/floors/1").status()

@@ -2,7 +2,9 @@ import keys
 import tasks
 import server/scenarios { TestClient }
 import server/test_db
-import /src/scenes { building_with_a_car, give_verdict, hire, submit_draft, test_keys, with_server }
+import /src/scenes {
+  building_with_a_car, give_verdict, hire, open_connections, submit_draft, test_keys, with_server,
+}
 
 with scenarios
 with Keys, keys.KeyChecks = test_keys()
@@ -51,6 +53,7 @@ test "of two reviewers who answer at once, the one who is told so decides" {
     (aino, reviewers) =
       (building_with_a_car(), [hire("Riitta", "reviewer"), hire("Risto", "reviewer")])
     number = submit_draft(aino)
+    open_connections()
     replies =
       tasks.map_index(2, n => give_verdict(reviewers[n], number, Verdict.all[n].name).status())
     expect replies.sorted() == [200, 409]
@@ -62,6 +65,7 @@ test "submissions that race an approval get their own numbers, and don't undo it
   with_server(() => {
     (aino, riitta) = (building_with_a_car(), hire("Riitta", "reviewer"))
     (first, approver) = (submit_draft(aino), each(0..3))
+    open_connections()
     replies = tasks.map_index(3, n => {
       if n == approver {
         give_verdict(riitta, first, "approve")
