@@ -59,6 +59,8 @@ pub fn Car.apply(edit self, change: CarEdit) {
   claim @emergency_return == old @emergency_return
     or change == :set_emergency_return(@emergency_return)
 
+  claim if change == :remove_landing(old @emergency_return) { fails }
+
   // No button is pointed somewhere new, apart from the one that's being set.
   claim every number, landing in @buttons {
     (old @buttons).get(number) == landing or change == :set_button(number, landing)

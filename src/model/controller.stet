@@ -54,9 +54,11 @@ spec fn is_stop_of(stop: Stop, floors: Floors, car: Car) -> Bool {
     and (stop.front or stop.rear)
 }
 
-// The table has each of the car's settings, with the number of the stop that the engineer meant.
+// The table has each of the car's doors and settings, with the number of the stop that the engineer
+// meant.
 spec fn has_settings_of(made: Table, car: Car) -> Bool {
-  leads_to(made.stops, made.emergency_return, car.emergency_return)
+  (every landing in car.landings { has_stop(made.stops, landing.floor) })
+    and leads_to(made.stops, made.emergency_return, car.emergency_return)
     and made.parking?.floor == car.parking
     and (if made.parking is some(parking) { is_stop_at(made.stops, parking.stop, parking.floor) })
     and are_buttons_of(made.buttons, made.stops, car)
