@@ -26,7 +26,6 @@ pub proof fn a_new_floor_moves_no_destination(before: Plan, after: Plan, car: Ca
     }
   }
 
-  prove every button in was.buttons { after.cars[car].buttons.has(button.number) }
   prove every button in was.buttons {
     any same in now.buttons { same.number == button.number }
   }
