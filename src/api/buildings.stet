@@ -5,6 +5,7 @@ import server/owned
 import server/verbs { Verbs }
 import /src/access { Building, Engineer, Planner }
 import /src/drafts
+import /src/model/names { Name }
 import /src/model/plan { Plan }
 import ./plan_view { PlanView }
 
@@ -15,7 +16,6 @@ pub fn add_routes(edit router: http.Router<Text>) {
   router.query("GET /buildings/:building/draft", show_draft)
 }
 
-pub type Name = Text where 1 <= it.char_count() <= 100
 data Named is Json { name: Name }
 
 fn list_buildings(caller: SignedIn<Text>, paging: owned.Wanted<100>) -> Page<Building> {

@@ -6,8 +6,9 @@ import server/http { Created }
 import server/verbs { Verbs }
 import /src/access { Engineer }
 import /src/drafts
-import /src/model/car { ButtonNumber, CarEdit, Landing, Name, Side }
+import /src/model/car { ButtonNumber, CarEdit, Landing, Side }
 import /src/model/ids { CarId, FloorId }
+import /src/model/names { Name }
 import /src/model/plan { NewCar }
 import ./edited { Edited }
 import ./plan_view { ButtonView }

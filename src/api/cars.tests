@@ -73,6 +73,7 @@ test "a request that's refused partway saves nothing" {
     expect aino.post("/buildings/1/cars", repeated).text_at("code") == "button_repeated"
     expect aino.patch(path, `{"name":"B","parking_floor":9}`).status() == 409
     expect aino.patch(path, `{}`).text_at("code") == "empty_update"
+    expect aino.patch(path, `{"name":" "}`).text_at("field") == "name"
     expect draft(aino).body == before
   })
 }

@@ -10,8 +10,8 @@ import /src/history
 import /src/model/differences { affected_sheets }
 import /src/model/floors { FloorUpdate }
 import /src/model/ids { FloorId }
+import /src/model/names { Name }
 import /src/model/plan { NewFloor, Plan }
-import ./buildings { Name }
 import ./edited { Edited }
 
 pub fn add_routes(edit router: http.Router<Text>) {

@@ -1,9 +1,8 @@
 // One car's doors and settings.
 import json { Json }
 import ./ids { FloorId }
+import ./names { Name }
 import ./refusal { Refusal }
-
-pub type Name = Text where 1 <= it.char_count() <= 100
 
 pub type Side = front | rear
 pub Side is Json

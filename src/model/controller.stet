@@ -1,8 +1,9 @@
 // The table that an installer enters into a car's controller. Stop numbers are only made here, and
 // never stored, so none can go stale.
-import ./car { ButtonNumber, Car, Landing, Name, Side }
-import ./floors { Floor, Floors, Height, Label }
+import ./car { ButtonNumber, Car, Landing, Side }
+import ./floors { Floor, Floors, Height }
 import ./ids { CarId, FloorId }
+import ./names { Label, Name }
 import ./plan { Plan }
 
 pub data Table {

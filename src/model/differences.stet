@@ -1,7 +1,7 @@
 // What has to change in the cars' controllers to get from one plan to another.
-import ./car { Name }
 import ./controller { Button, Destination, Parking, Stop, Table, table_of }
 import ./ids { CarId }
+import ./names { Name }
 import ./plan { Plan }
 
 // Something that's new has no `before`, and something that's gone has no `after`.

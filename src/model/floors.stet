@@ -2,11 +2,10 @@
 import json { Json }
 import unicode
 import ./ids { FloorId }
+import ./names { Label }
 import ./refusal { Refusal }
 
 pub const max_floors = 250
-
-pub type Label = Text where is_label(it), "must have 1 to 16 printable characters"
 
 // Millimeters above the building's datum.
 pub type Height = Int where -5_000_000 <= it <= 5_000_000
@@ -15,12 +14,6 @@ pub data Floor { id: FloorId, label: Label, height_mm: Height }
 
 // What's left out stays as it is.
 pub data FloorUpdate { id: FloorId, label: Label? = none, height_mm: Height? = none }
-
-fn is_label(text: Str) -> Bool {
-  text.char_count() <= 16
-    and not unicode.trim(text).is_empty()
-    and not text.chars.any(char => char.is_unsafe_to_print())
-}
 
 pub type Floors { pub readonly all: List<Floor>, next_id: Int }
   // allow(slow-guard): only our own saved plans are read, and those have at most max_floors.

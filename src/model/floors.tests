@@ -60,8 +60,3 @@ test "a building has up to 250 floors" {
   for n in 0..250 { _ = floors.insert("{n}", n * 3000) }
   expect floors.insert("K", -3000) fails :too_many_floors
 }
-
-test "a label has to be short and visible" {
-  expect not is_label(each("", " ", "1\n", "\u{0}", "seventeen letters"))
-  expect is_label(each("K", "-1", "1½", "Pysäköintikerros"))
-}

@@ -1,9 +1,10 @@
 // A building's floors and cars, and the edits that keep the two in step.
 import json { Json }
 import unicode
-import ./car { Car, CarEdit, Landing, Name, Side }
-import ./floors { Floor, FloorUpdate, Floors, Height, Label }
+import ./car { Car, CarEdit, Landing, Side }
+import ./floors { Floor, FloorUpdate, Floors, Height }
 import ./ids { CarId, FloorId }
+import ./names { Label, Name }
 import ./refusal { Refusal }
 
 pub const max_cars = 150

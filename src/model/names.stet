@@ -1,0 +1,19 @@
+// An installer tells floors and cars apart by these, so they have to show up when they're printed.
+import unicode
+
+pub type Label = Text where is_legible(it, 16), "must have 1 to 16 printable characters"
+pub type Name = Text where is_legible(it, 100), "must have 1 to 100 printable characters"
+
+fn is_legible(text: Str, max_chars: Int) -> Bool {
+  text.char_count() <= max_chars
+    and not text.chars.any(char => char.is_unsafe_to_print())
+    and text.chars.any(char => not char.is_space() and not unicode.is_default_ignorable(char))
+}
+
+test "a label or a name has to be short and visible" {
+  expect not is_legible(
+    each("", " ", "\u{a0}", "1\n", "\u{0}", "\u{200b}", "\u{200b} \u{200b}", "seventeen letters"),
+    16,
+  )
+  expect is_legible(each("K", "-1", "1½", "★", "Pysäköintikerros"), 16)
+}
