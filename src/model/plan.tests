@@ -58,3 +58,15 @@ test "a building has up to 150 cars, and a removed car's id isn't used again" {
   plan.remove_car(CarId(150))
   expect plan.add_car(spare) == CarId(151)
 }
+
+test "a saved plan isn't read if its floors are out of order, or a setting points nowhere" {
+  saved = json.encode(office())
+  (sound, damaged) = each(
+    (`"height_mm":6000`, `"height_mm":-1`),
+    (`"id":4`, `"id":0`),
+    (`"parking":4`, `"parking":3`),
+    (`"emergency_return":{"floor":2`, `"emergency_return":{"floor":1`),
+  )
+  expect json.try_decode<Plan>(saved) == office()
+  expect json.try_decode<Plan>(saved.replace(sound, damaged)) is none
+}
