@@ -23,3 +23,17 @@ The brief leaves these open. Each says what the service does until the owner dec
 5. An installer only gets tables that a reviewer approved, and what was approved never changes.
 6. The differences leave out nothing that changed, and list nothing that didn't.
 7. An edit is saved whole or not at all, and engineers who work at once don't lose each other's work.
+
+## Other rules
+- A building's floor labels are unique, and so are its cars' names, ignoring case and spaces at the
+  ends. Buildings' names needn't be.
+- No two floors have the same height, and a change of height can't take a floor past another.
+- The id of a removed floor or car is never used again. A copied tower starts with the original's ids.
+- A new floor gets no buttons, and a car with no door there keeps its stop numbers.
+- Several buttons may lead to one landing, and a landing may have none.
+- A parking floor lasts until the car's last door on that floor is removed.
+- A whole car can be removed, along with its emergency return.
+- A building has one pending revision at most. Submitting another supersedes it, and a verdict is final.
+- A copied tower has no revisions, so installers get nothing for it until one is approved.
+- An account has one role, which never changes, and applies to every building.
+- Buildings, revisions and accounts are never deleted.

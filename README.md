@@ -2,3 +2,122 @@
 
 An HTTP service on Postgres that inserts, removes and relabels a building's floors, and keeps every
 car's stops, buttons and special destinations pointing at the right landing.
+
+Engineers edit a building's **draft**, and freeze it as a numbered **revision**. A reviewer approves
+that, and installers then get each car's **table**, with its differences from the last approved one.
+A **landing** is one side of one floor, such as `{"floor": 2, "side": "rear"}`. Settings name floors
+by their permanent ids, and stop numbers are worked out from the heights for each table.
+
+## Running it
+
+It needs Postgres 14 or later, and makes its own tables.
+
+    export ADMIN_TOKEN=$(openssl rand -hex 16)
+    stet run
+
+That builds it and serves http://127.0.0.1:8080, on a development database. Elsewhere, also set
+`DATABASE_URL`, and if need be `HOST`, `PORT` and `HOSTS`, the names that it answers to. Any number
+of copies can share a database.
+
+In a second shell with the same `ADMIN_TOKEN`, this approves a building and then adds a mezzanine.
+It expects an empty database.
+
+```sh
+get() { curl -s "127.0.0.1:8080$2" -H "Authorization: Bearer $1" -w '\n'; }
+post() { curl -s "127.0.0.1:8080$2" -H "Authorization: Bearer $1" -w '\n' --json "$3"; }
+
+post $ADMIN_TOKEN /accounts '{"name": "Aino", "role": "engineer"}'
+post $ADMIN_TOKEN /accounts '{"name": "Riitta", "role": "reviewer"}'
+post $ADMIN_TOKEN /accounts '{"name": "Ilkka", "role": "installer"}'
+aino=$(post $ADMIN_TOKEN /accounts/2/token '' | cut -d'"' -f4)
+riitta=$(post $ADMIN_TOKEN /accounts/3/token '' | cut -d'"' -f4)
+ilkka=$(post $ADMIN_TOKEN /accounts/4/token '' | cut -d'"' -f4)
+
+post $aino /buildings '{"name": "Itätorni"}'
+post $aino /buildings/1/floors '{"label": "Aula", "height_mm": 0}'
+post $aino /buildings/1/floors '{"label": "2", "height_mm": 6000}'
+post $aino /buildings/1/cars '{
+  "name": "A",
+  "landings": [{"floor": 1, "side": "front"}, {"floor": 2, "side": "front"}],
+  "buttons": [{"number": 1, "landing": {"floor": 2, "side": "front"}}],
+  "parking_floor": 2,
+  "emergency_return": {"floor": 1, "side": "front"}}'
+post $aino /buildings/1/revisions '{"note": "First plan"}'
+post $riitta /buildings/1/revisions/1/review '{"verdict": "approve"}'
+
+post $aino /buildings/1/floors '{"label": "M", "height_mm": 3000, "doors": [{"car": 1, "side": "rear"}]}'
+post $aino /buildings/1/revisions '{"note": "Mezzanine"}'
+post $riitta /buildings/1/revisions/2/review '{"verdict": "approve"}'
+get $ilkka /buildings/1/tables
+```
+
+The last reply shows, among its differences, that the car parks at the same floor under a new number:
+
+    "parking":{"before":{"stop":2,"floor":2,"label":"2"},"after":{"stop":3,"floor":2,"label":"2"}}
+
+## Routes
+
+Each takes a bearer token, apart from `GET /healthz`. A `?` marks a field that may be left out.
+
+| Route | Who | Body |
+|-|-|-|
+| `GET`, `POST /accounts` | admin | `name`, `role` (`engineer`, `reviewer`, `installer` or `admin`) |
+| `POST`, `DELETE /accounts/:id/token` | admin | |
+| `GET /buildings` | anyone | |
+| `POST /buildings`, `PATCH /buildings/:id` | engineer | `name` |
+
+The rest are under `/buildings/:id`.
+
+| Route | Who | Body |
+|-|-|-|
+| `POST /floors` | engineer | `label`, `height_mm`, `doors?` (each a `car` and a `side`) |
+| `PATCH /floors` | engineer | `floors` (each an `id`, `label?` and `height_mm?`), applied together |
+| `DELETE /floors/:floor` | engineer | |
+| `POST /cars` | engineer | `name`, `landings`, `emergency_return`, `buttons?`, `parking_floor?` |
+| `PATCH /cars/:car` | engineer | `name?`, `emergency_return?`, `parking_floor?` (null clears it) |
+| `DELETE /cars/:car` | engineer | |
+| `PUT`, `DELETE /cars/:car/landings/:floor/:side` | engineer | |
+| `PUT`, `DELETE /cars/:car/buttons/:number` | engineer | a landing, for `PUT` |
+| `POST /copies` | engineer | `name`, `revision?` (or else the draft), `remove_floors?` (ids), `update_floors?` and `insert_floors?` (lists, as for `/floors`), applied in that order |
+| `POST /revisions` | engineer | `note?` |
+| `POST /revisions/:number/review` | reviewer | `verdict` (`approve` or `reject`), `comment?` |
+| `GET /revisions` | engineer, reviewer | |
+| `GET /draft`, `/revisions/:number/plan` | engineer, reviewer | |
+| `GET /draft/tables`, `/revisions/:number/tables` | engineer, reviewer | |
+| `GET /tables`, of the latest approved revision | anyone | |
+
+- **Tables** come with each car's `status` (`added`, `changed`, `unchanged` or `removed`) and its
+  `differences`, as pairs of `before` and `after`. What's new has no `before`, and what's gone has
+  no `after`. `?car=2` picks one car, and `?since=1` compares with an older approved revision.
+- **An edit or a copy** replies with the `id` of what it added, if anything, and the differences of
+  each car that it affected, including any button or parking floor that was dropped.
+- **A refusal** has an `error` in words. If a rule refused it, it has a `code` too, such as
+  `emergency_return`.
+- **A write** that's retried with the same `Idempotency-Key` header is done once. The exception is
+  asking for a token, which always makes a new one.
+- **A list** comes in pages. Pass its `next` as `?after=`.
+- **Limits:** 250 floors and 150 cars in a building, buttons 1 to 500 in a car, heights within 5 km
+  of zero, 16 characters in a label, 100 in a name, 2,000 in a note or a comment, and 1 MiB in a body.
+
+## What's checked, and how
+
+NOTES.md lists the rules. These are **proved** of the code in src/model, for every plan:
+
+- A car's table has just the floors where it has a door, numbered 1, 2, 3… by height.
+- Each button, parking floor and emergency return is at a place that its car serves, and the table
+  gives it that floor's stop number.
+- After a floor is inserted, each of those leads to the same height and side as before.
+- Relabeling or moving floors changes neither their order nor the floor that any setting names.
+- A floor can be removed exactly when no car returns to it in an emergency, and settings that point
+  at other floors stay as they were. Removing a car's emergency door is refused.
+- Comparing two lists of stops or buttons reports each row that's new, different or gone, and never
+  pairs a row with itself. That a car's differences are made from the right lists is only tested.
+
+These are **checked at run time**. A saved plan is tested whenever it's read, for floors out of order
+and settings that point nowhere. The database refuses to delete a revision, to change its plan or its
+verdict, and to let its own engineer review it.
+
+The rest is **only tested**: that each route makes the right edit and each edit to a car takes
+effect, unique labels, copying, roles, which revision an installer gets and what it's compared with,
+and that nothing is lost or done twice in races, retries and crashes. Random edits are compared with
+a model that knows only heights. slow/largest.py tries the largest building, and is run by hand.
