@@ -29,11 +29,20 @@ pub type Car {
 pub Car is Json
 
 fn has_door_at(landings: Set<Landing>, floor: FloorId) -> Bool {
+  claim result == any landing in landings { landing.floor == floor }
+
   landings.has(Landing { floor, side: :front }) or landings.has(Landing { floor, side: :rear })
 }
 
 pub fn Car.new(name: Name, landings: Set<Landing>, emergency_return: Landing) -> Car {
   claim fails == not landings.has(emergency_return)
+  claim if succeeds {
+    result.name == name
+      and identical(result.landings, landings)
+      and result.emergency_return == emergency_return
+      and result.buttons.is_empty()
+      and result.parking is none
+  }
 
   if not landings.has(emergency_return) { fail Refusal.landing_not_served(emergency_return) }
   Car { name, landings, buttons: Map(), parking: none, emergency_return }
@@ -52,7 +61,8 @@ pub type CarEdit =
   | set_emergency_return(Landing)
 
 pub fn Car.apply(edit self, change: CarEdit) {
-  claim if fails { identical(self, old self) }
+  claim succeeds == (old self).allows(change)
+  claim if fails { identical(self, old self) } else { @results_from(change, old self) }
 
   // The emergency return only moves when an engineer names another.
   claim @emergency_return == old @emergency_return
@@ -86,6 +96,58 @@ pub fn Car.apply(edit self, change: CarEdit) {
       @check_serves(landing)
       @emergency_return = landing
     }
+  }
+}
+
+pub spec fn Car.allows(self, change: CarEdit) -> Bool {
+  match change {
+    :rename(_) | :add_landing(_) | :clear_parking => true
+    :remove_landing(landing) => @landings.has(landing) and landing != @emergency_return
+    :set_button(_, landing) | :set_emergency_return(landing) => @landings.has(landing)
+    :remove_button(number) => @buttons.has(number)
+    :set_parking(floor) => @stops_at(floor)
+  }
+}
+
+// The edit has taken effect. Nothing else differs from `was`, except that a setting is gone if its
+// landing is.
+pub spec fn Car.results_from(self, change: CarEdit, was: Car) -> Bool {
+  @name == (if change is :rename(name) { name } else { was.name })
+    and @emergency_return
+      == (if change is :set_emergency_return(landing) { landing } else { was.emergency_return })
+    and @has_doors_after(change, was)
+    and @has_buttons_after(change, was)
+    and @has_parking_after(change, was)
+}
+
+spec fn Car.has_doors_after(self, change: CarEdit, was: Car) -> Bool {
+  every landing: Landing {
+    @landings.has(landing) == match change {
+      :add_landing(added) if added == landing => true
+      :remove_landing(removed) if removed == landing => false
+      else => was.landings.has(landing)
+    }
+  }
+}
+
+spec fn Car.has_buttons_after(self, change: CarEdit, was: Car) -> Bool {
+  every number: ButtonNumber {
+    match change {
+      :set_button(named, landing) if named == number => @buttons.get(number) == landing
+      :remove_button(named) if named == number => not @buttons.has(number)
+      :remove_landing(landing) if was.buttons.get(number) == landing => not @buttons.has(number)
+      else => @buttons.get(number) == was.buttons.get(number)
+    }
+  }
+}
+
+spec fn Car.has_parking_after(self, change: CarEdit, was: Car) -> Bool {
+  match change {
+    :set_parking(floor) => @parking == floor
+    :clear_parking => @parking is none
+    :remove_landing(landing) if was.parking == landing.floor and not @stops_at(landing.floor) =>
+      @parking is none
+    else => @parking == was.parking
   }
 }
 
