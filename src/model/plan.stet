@@ -19,9 +19,30 @@ pub type Plan { pub readonly floors: Floors, pub readonly cars: Map<CarId, Car>,
   claim every id, _ in @cars { Int(id) < @next_car_id }
   claim every method { @next_car_id >= old @next_car_id }
 
+  // This is claimed of edits, and not of every value, so that reading a plan doesn't have to test
+  // it.
+  claim every method {
+    if (old self).has_distinct_names() { @has_distinct_names() }
+  }
+
 pub Plan is Json { is_saved = true }
 
-pub fn Plan.new() -> Plan { Plan { floors: Floors(), cars: Map(), next_car_id: 1 } }
+pub fn Plan.new() -> Plan {
+  claim result.floors.all.is_empty() and result.cars.is_empty()
+
+  Plan { floors: Floors(), cars: Map(), next_car_id: 1 }
+}
+
+spec fn Plan.has_distinct_names(self) -> Bool {
+  every id, car in @cars { @is_name_free(car.name, id) }
+}
+
+// No car has this name, apart from `owner`.
+spec fn Plan.is_name_free(self, name: Name, owner: CarId?) -> Bool {
+  every id, car in @cars {
+    owner == id or unicode.name_key(car.name) != unicode.name_key(name)
+  }
+}
 
 // ## Floors
 
@@ -88,6 +109,14 @@ pub fn Plan.remove_floor(edit self, floor: FloorId) {
 pub data NewCar { name: Name, landings: List<Landing>, emergency_return: Landing }
 
 pub fn Plan.add_car(edit self, new: NewCar) -> CarId {
+  claim succeeds == (old self).can_add(new)
+  claim if fails { identical(self, old self) }
+  claim if succeeds {
+    not (old @cars).has(result) and @differs_only_in(result, old self)
+  }
+
+  claim if succeeds { @cars.get(result) is some(car) and is_as_described(car, new) }
+
   if @cars.size >= max_cars { fail Refusal.too_many_cars }
   id = CarId(@next_car_id)
   @check_name_is_free(new.name, id)
@@ -98,16 +127,54 @@ pub fn Plan.add_car(edit self, new: NewCar) -> CarId {
   id
 }
 
+spec fn Plan.can_add(self, new: NewCar) -> Bool {
+  @cars.size < max_cars
+    and @is_name_free(new.name, none)
+    and new.landings.has(new.emergency_return)
+    and every landing in new.landings { @floors.has(landing.floor) }
+}
+
+spec fn is_as_described(car: Car, new: NewCar) -> Bool {
+  car.name == new.name
+    and car.emergency_return == new.emergency_return
+    and car.buttons.is_empty()
+    and car.parking is none
+    and every landing: Landing { car.landings.has(landing) == new.landings.has(landing) }
+}
+
 pub fn Plan.edit_car(edit self, id: CarId, change: CarEdit) {
+  claim succeeds == (old self).can_edit(id, change)
+  claim if fails { identical(self, old self) } else { @differs_only_in(id, old self) }
+  claim if succeeds {
+    @cars.get(id) is some(car) and car.results_from(change, (old @cars)[id])
+  }
+
   if not @cars.has(id) { fail Refusal.unknown_car(id) }
   if change is :rename(name) { @check_name_is_free(name, id) }
   if change is :add_landing(landing) { @check_has_floor(landing.floor) }
   @cars[id].apply(change)
 }
 
+spec fn Plan.can_edit(self, id: CarId, change: CarEdit) -> Bool {
+  @cars.get(id) is some(car)
+    and car.allows(change)
+    and (if change is :rename(name) { @is_name_free(name, id) })
+    and (if change is :add_landing(landing) { @floors.has(landing.floor) })
+}
+
 pub fn Plan.remove_car(edit self, id: CarId) {
+  claim succeeds == (old @cars).has(id)
+  claim not @cars.has(id) and @differs_only_in(id, old self)
+
   if not @cars.has(id) { fail Refusal.unknown_car(id) }
   @cars.retain((other, _) => other != id)
+}
+
+// The floors and all the other cars are as they were.
+spec fn Plan.differs_only_in(self, id: CarId, was: Plan) -> Bool {
+  @floors == was.floors and every other: CarId {
+    other == id or identical(@cars.get(other), was.cars.get(other))
+  }
 }
 
 fn Plan.check_has_floor(self, floor: FloorId) {
