@@ -27,6 +27,11 @@ pub type Floors { pub readonly all: List<Floor>, next_id: Int }
   claim every floor in @all { Int(floor.id) < @next_id }
   claim every method { @next_id >= old @next_id }
 
+  // This is claimed of edits, and not of every value, so reading a plan doesn't have to test it.
+  claim every method {
+    if has_distinct_labels(old @all) { has_distinct_labels(@all) }
+  }
+
 pub Floors is Json
 
 pub fn Floors.new() -> Floors { Floors { all: [], next_id: 1 } }
@@ -34,10 +39,15 @@ pub fn Floors.new() -> Floors { Floors { all: [], next_id: 1 } }
 pub fn Floors.has(self, id: FloorId) -> Bool { @all.any(floor => floor.id == id) }
 
 pub fn Floors.insert(edit self, label: Label, height_mm: Height) -> FloorId {
+  claim succeeds == (old self).has_room_for(label, height_mm)
   claim if fails { self == old self }
   claim every floor in old @all { @all.has(floor) }
   claim if succeeds {
     not (old self).has(result) and @all.has(Floor { id: result, label, height_mm })
+  }
+
+  claim if succeeds {
+    every floor in @all { floor.id == result or (old @all).has(floor) }
   }
 
   if @all.size >= max_floors { fail Refusal.too_many_floors }
@@ -53,6 +63,12 @@ pub fn Floors.insert(edit self, label: Label, height_mm: Height) -> FloorId {
   new.id
 }
 
+pub spec fn Floors.has_room_for(self, label: Label, height_mm: Height) -> Bool {
+  @all.size < max_floors and has_distinct_labels(@all) and every floor in @all {
+    floor.height_mm != height_mm and not are_alike(floor.label, label)
+  }
+}
+
 pub fn Floors.remove(edit self, id: FloorId) {
   claim fails == not (old self).has(id)
   claim if fails { self == old self } else { @all == (old @all).filter(floor => floor.id != id) }
@@ -66,9 +82,18 @@ pub fn Floors.remove(edit self, id: FloorId) {
 pub fn Floors.update(edit self, updates: [FloorUpdate]) {
   claim if fails { self == old self }
   claim @all.size == (old @all).size and every at, floor in @all { floor.id == (old @all)[at].id }
+  claim succeeds == (old self).allows(updates)
+  claim if succeeds { @all == after_updates(old @all, updates) }
 
   var by_id = Map<FloorId, FloorUpdate>()
-  for update in updates {
+  for at, update in updates {
+    invariant every id: FloorId {
+      by_id.get(id) == updates[..at].first_where(done => done.id == id)
+    }
+
+    invariant updates[..at].all_distinct(done => done.id)
+    invariant every done in updates[..at] { @has(done.id) }
+
     if not @has(update.id) { fail Refusal.unknown_floor(update.id) }
     if by_id.has(update.id) { fail Refusal.floor_repeated(update.id) }
     by_id[update.id] = update
@@ -80,9 +105,28 @@ pub fn Floors.update(edit self, updates: [FloorUpdate]) {
     height_mm: by_id.get(floor.id)?.height_mm else floor.height_mm,
   })
 
+  prove every at, floor in @all { updated[at] == floor.after(updates) }
+  prove updated == after_updates(@all, updates)
   if not rises(updated) { fail Refusal.floors_reordered }
   if repeats_a_label(updated) { fail Refusal.label_repeated }
   @all = updated
+}
+
+pub spec fn Floors.allows(self, updates: [FloorUpdate]) -> Bool {
+  updated = after_updates(@all, updates)
+  (every update in updates { @has(update.id) })
+    and updates.all_distinct(update => update.id)
+    and (every at in 1..updated.size { updated[at - 1].height_mm < updated[at].height_mm })
+    and has_distinct_labels(updated)
+}
+
+pub spec fn after_updates(floors: [Floor], updates: [FloorUpdate]) -> [Floor] {
+  floors.map(floor => floor.after(updates))
+}
+
+pub spec fn Floor.after(self, updates: [FloorUpdate]) -> Floor {
+  update = updates.first_where(update => update.id == @id) else return self
+  Floor { id: @id, label: update.label else @label, height_mm: update.height_mm else @height_mm }
 }
 
 fn rises(floors: [Floor]) -> Bool {
@@ -90,5 +134,17 @@ fn rises(floors: [Floor]) -> Bool {
 }
 
 fn repeats_a_label(floors: [Floor]) -> Bool {
+  claim result == not has_distinct_labels(floors)
+
   Set.of(floors.map(floor => unicode.name_key(floor.label))).size < floors.size
+}
+
+spec fn has_distinct_labels(floors: [Floor]) -> Bool {
+  every upper in 0..floors.size {
+    every lower in 0..upper { not are_alike(floors[lower].label, floors[upper].label) }
+  }
+}
+
+spec fn are_alike(one: Label, other: Label) -> Bool {
+  unicode.name_key(one) == unicode.name_key(other)
 }
