@@ -166,14 +166,19 @@ fn Car.remove_landing(edit self, landing: Landing) {
 // Drops the floor's doors, and the settings that refer to them.
 pub fn Car.forget_floor(edit self, floor: FloorId) {
   require @emergency_return.floor != floor
-  claim every landing: Landing {
-    @landings.has(landing) == ((old @landings).has(landing) and landing.floor != floor)
-  }
-
+  claim @name == old @name
+  claim @lost_doors_at(floor, old self)
   claim @only_lost(floor, old self)
 
   @forget_landing(Landing { floor, side: :front })
   @forget_landing(Landing { floor, side: :rear })
+}
+
+// The car has just those doors of `was` that are on other floors.
+pub spec fn Car.lost_doors_at(self, floor: FloorId, was: Car) -> Bool {
+  every landing: Landing {
+    @landings.has(landing) == (was.landings.has(landing) and landing.floor != floor)
+  }
 }
 
 // Every setting of `was` that pointed at another floor is unchanged, and there's no new one.

@@ -41,14 +41,7 @@ pub fn Floors.has(self, id: FloorId) -> Bool { @all.any(floor => floor.id == id)
 pub fn Floors.insert(edit self, label: Label, height_mm: Height) -> FloorId {
   claim succeeds == (old self).has_room_for(label, height_mm)
   claim if fails { self == old self }
-  claim every floor in old @all { @all.has(floor) }
-  claim if succeeds {
-    not (old self).has(result) and @all.has(Floor { id: result, label, height_mm })
-  }
-
-  claim if succeeds {
-    every floor in @all { floor.id == result or (old @all).has(floor) }
-  }
+  claim if succeeds { @gained(Floor { id: result, label, height_mm }, old self) }
 
   if @all.size >= max_floors { fail Refusal.too_many_floors }
   if @all.first_where(floor => floor.height_mm == height_mm) is some(other) {
@@ -67,6 +60,14 @@ pub spec fn Floors.has_room_for(self, label: Label, height_mm: Height) -> Bool {
   @all.size < max_floors and has_distinct_labels(@all) and every floor in @all {
     floor.height_mm != height_mm and not are_alike(floor.label, label)
   }
+}
+
+// The floors are those of `was` and `new`, whose id is its own.
+pub spec fn Floors.gained(self, new: Floor, was: Floors) -> Bool {
+  not was.has(new.id)
+    and @all.has(new)
+    and (every floor in was.all { @all.has(floor) })
+    and every floor in @all { floor == new or was.all.has(floor) }
 }
 
 pub fn Floors.remove(edit self, id: FloorId) {

@@ -2,7 +2,7 @@
 import json { Json }
 import unicode
 import ./car { Car, CarEdit, Landing, Side }
-import ./floors { Floor, FloorUpdate, Floors, Height }
+import ./floors { Floor, FloorUpdate, Floors, Height, after_updates }
 import ./ids { CarId, FloorId }
 import ./names { Label, Name }
 import ./refusal { Refusal }
@@ -53,19 +53,48 @@ pub data NewFloor { label: Label, height_mm: Height, doors: List<Door> = [] }
 pub NewFloor is Json
 
 pub fn Plan.insert_floor(edit self, new: NewFloor) -> FloorId {
+  claim succeeds == (old self).can_insert(new)
   claim if fails { identical(self, old self) }
   claim @keeps_floors_and_settings_of(old self)
+  claim @has_cars_of(old self)
+  claim if succeeds {
+    @floors.gained(Floor { id: result, label: new.label, height_mm: new.height_mm }, old @floors)
+  }
+
+  claim if succeeds { @gained_doors(result, new.doors, old self) }
 
   for door in new.doors {
     if not @cars.has(door.car) { fail Refusal.unknown_car(door.car) }
   }
 
   floor = @floors.insert(new.label, new.height_mm)
-  for door in new.doors {
+  for at, door in new.doors {
+    invariant @gained_doors(floor, new.doors[..at], old self)
+
     @cars[door.car].add_landing(Landing { floor, side: door.side })
   }
 
   floor
+}
+
+spec fn Plan.can_insert(self, new: NewFloor) -> Bool {
+  @floors.has_room_for(new.label, new.height_mm) and every door in new.doors { @cars.has(door.car) }
+}
+
+// No car was added, removed or renamed.
+pub spec fn Plan.has_cars_of(self, was: Plan) -> Bool {
+  every id: CarId { @cars.get(id)?.name == was.cars.get(id)?.name }
+}
+
+// Each car has the doors that it had, those of `doors` that are its own, and no others.
+spec fn Plan.gained_doors(self, floor: FloorId, doors: [Door], was: Plan) -> Bool {
+  every id, car in was.cars {
+    @cars.get(id) is some(now) and every landing: Landing {
+      now.landings.has(landing)
+        == (car.landings.has(landing)
+          or (landing.floor == floor and doors.has(Door { car: id, side: landing.side })))
+    }
+  }
 }
 
 // Every floor stays where it was, and every setting still names the same landing. passenger.stet
@@ -82,6 +111,9 @@ spec fn has_same_settings(was: Car, now: Car) -> Bool {
 }
 
 pub fn Plan.update_floors(edit self, updates: [FloorUpdate]) {
+  claim succeeds == (old @floors).allows(updates)
+  claim if fails { identical(self, old self) }
+  claim if succeeds { @floors.all == after_updates(old @floors.all, updates) }
   claim identical(@cars, old @cars)
 
   @floors.update(updates)
@@ -95,6 +127,14 @@ pub fn Plan.remove_floor(edit self, floor: FloorId) {
 
   claim if succeeds { not @floors.has(floor) }
   claim every id, was in old @cars { @cars.get(id) is some(now) and now.only_lost(floor, was) }
+  claim @has_cars_of(old self)
+  claim if succeeds {
+    @floors.all == (old @floors.all).filter(other => other.id != floor)
+  }
+
+  claim if succeeds {
+    every id, was in old @cars { @cars.get(id) is some(now) and now.lost_doors_at(floor, was) }
+  }
 
   for id, car in @cars {
     if car.emergency_return.floor == floor { fail Refusal.emergency_floor(floor, id) }
