@@ -34,7 +34,20 @@ pub fn table_of(plan: Plan, id: CarId) -> Table? {
     are_stops_of(made.stops, plan.floors, car) and has_settings_of(made, car)
   }
 
+  claim if result is some(made) { made.lists_each_once() }
+
   make_table(plan.floors, try plan.cars.get(id))
+}
+
+// No floor has two stops, and the buttons' numbers rise.
+pub spec fn Table.lists_each_once(self) -> Bool {
+  @stops.all_distinct(stop => stop.floor) and are_in_panel_order(@buttons)
+}
+
+spec fn are_in_panel_order(buttons: [Button]) -> Bool {
+  every later in 0..buttons.size {
+    every earlier in 0..later { buttons[earlier].number < buttons[later].number }
+  }
 }
 
 // The stops are the car's floors and no others, numbered 1, 2, 3… by height.
@@ -55,13 +68,16 @@ spec fn is_stop_of(stop: Stop, floors: Floors, car: Car) -> Bool {
     and (stop.front or stop.rear)
 }
 
-// The table has each of the car's doors and settings, with the number of the stop that the engineer
-// meant.
+// The table has the car's name and each of its doors and settings, with the number and the label of
+// the stop that the engineer meant.
 spec fn has_settings_of(made: Table, car: Car) -> Bool {
-  (every landing in car.landings { has_stop(made.stops, landing.floor) })
+  made.name == car.name
+    and (every landing in car.landings { has_stop(made.stops, landing.floor) })
     and leads_to(made.stops, made.emergency_return, car.emergency_return)
     and made.parking?.floor == car.parking
-    and (if made.parking is some(parking) { is_stop_at(made.stops, parking.stop, parking.floor) })
+    and (if made.parking is some(parking) {
+      is_stop_at(made.stops, parking.stop, parking.floor, parking.label)
+    })
     and are_buttons_of(made.buttons, made.stops, car)
 }
 
@@ -77,18 +93,21 @@ spec fn are_buttons_of(buttons: [Button], stops: [Stop], car: Car) -> Bool {
 
 // A controller that knows only the stop's number and the side opens a door at this landing.
 spec fn leads_to(stops: [Stop], destination: Destination, landing: Landing) -> Bool {
-  is_stop_at(stops, destination.stop, landing.floor)
+  is_stop_at(stops, destination.stop, landing.floor, destination.label)
     and destination.floor == landing.floor
     and destination.side == landing.side
 }
 
-spec fn is_stop_at(stops: [Stop], number: Int, floor: FloorId) -> Bool {
-  1 <= number <= stops.size and stops[number - 1].floor == floor
+spec fn is_stop_at(stops: [Stop], number: Int, floor: FloorId, label: Label) -> Bool {
+  1 <= number <= stops.size
+    and stops[number - 1].floor == floor
+    and stops[number - 1].label == label
 }
 
 fn make_table(floors: Floors, car: Car) -> Table {
   proved require every landing in car.landings { floors.has(landing.floor) }
   claim are_stops_of(result.stops, floors, car) and has_settings_of(result, car)
+  claim result.lists_each_once()
 
   stops = stops_of(floors, car)
   Table {
@@ -102,6 +121,7 @@ fn make_table(floors: Floors, car: Car) -> Table {
 
 fn stops_of(floors: Floors, car: Car) -> List<Stop> {
   claim are_stops_of(result, floors, car)
+  claim result.all_distinct(stop => stop.floor)
 
   served = floors.all.filter(floor => car.stops_at(floor.id))
   List.filled_by(served.size, at => {
@@ -121,6 +141,7 @@ fn buttons_of(stops: [Stop], car: Car) -> List<Button> {
   proved require are_numbered(stops)
   proved require every landing in car.landings { has_stop(stops, landing.floor) }
   claim are_buttons_of(result, stops, car)
+  claim are_in_panel_order(result)
 
   car.buttons.keys().sorted().map(number => {
     Button { number, destination: destination_of(stops, car.buttons[number]) }
