@@ -2,10 +2,11 @@
 // numbers and heights, so this follows each setting through those, in the tables before and after.
 import ./controller { Destination, Table, table_of }
 import ./ids { CarId }
-import ./plan { NewFloor, Plan }
+import ./plan { Plan }
 
-pub proof fn a_new_floor_moves_no_destination(before: Plan, after: Plan, car: CarId) {
-  require after.keeps_floors_and_settings_of(before)  // Plan.insert_floor claims this.
+pub proof fn a_new_floor_or_label_moves_no_destination(before: Plan, after: Plan, car: CarId) {
+  // Plan.insert_floor claims this, and so does Plan.update_floors if it's only given labels.
+  require after.keeps_heights_and_settings_of(before)
   claim if table_of(before, car) is some(was) {
     table_of(after, car) is some(now) and goes_to_the_same_places(was, now)
   }

@@ -55,7 +55,7 @@ pub NewFloor is Json
 pub fn Plan.insert_floor(edit self, new: NewFloor) -> FloorId {
   claim succeeds == (old self).can_insert(new)
   claim if fails { identical(self, old self) }
-  claim @keeps_floors_and_settings_of(old self)
+  claim @keeps_heights_and_settings_of(old self)
   claim @has_cars_of(old self)
   claim if succeeds {
     @floors.gained(Floor { id: result, label: new.label, height_mm: new.height_mm }, old @floors)
@@ -99,9 +99,10 @@ spec fn Plan.gained_doors(self, floor: FloorId, doors: [Door], was: Plan) -> Boo
 
 // Every floor stays where it was, and every setting still names the same landing. passenger.stet
 // proves what follows from this for the cars' tables.
-pub spec fn Plan.keeps_floors_and_settings_of(self, was: Plan) -> Bool {
-  (every floor in was.floors.all { @floors.all.has(floor) })
-    and every id, car in was.cars { @cars.get(id) is some(now) and has_same_settings(car, now) }
+pub spec fn Plan.keeps_heights_and_settings_of(self, was: Plan) -> Bool {
+  (every floor in was.floors.all {
+    any same in @floors.all { same.id == floor.id and same.height_mm == floor.height_mm }
+  }) and every id, car in was.cars { @cars.get(id) is some(now) and has_same_settings(car, now) }
 }
 
 spec fn has_same_settings(was: Car, now: Car) -> Bool {
@@ -115,6 +116,9 @@ pub fn Plan.update_floors(edit self, updates: [FloorUpdate]) {
   claim if fails { identical(self, old self) }
   claim if succeeds { @floors.all == after_updates(old @floors.all, updates) }
   claim identical(@cars, old @cars)
+  claim if updates.all(update => update.height_mm is none) {
+    @keeps_heights_and_settings_of(old self)
+  }
 
   @floors.update(updates)
 }
