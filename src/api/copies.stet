@@ -11,7 +11,8 @@ import /src/model/differences { affected_sheets }
 import /src/model/floors { FloorUpdate }
 import /src/model/ids { FloorId }
 import /src/model/names { Name }
-import /src/model/plan { NewFloor, Plan }
+import /src/model/plan { NewFloor }
+import /src/model/tower { Alterations }
 import ./edited { Edited }
 
 pub fn add_routes(edit router: http.Router<Text>) {
@@ -35,15 +36,11 @@ fn copy_tower(engineer: Engineer, edit tx: Tx, building: Int, new: NewTower) -> 
     none => drafts.lock(edit tx, engineer, building)
   }
 
-  tower = new.adapt(original) catch refusal { fail refusal.error() }
+  tower = new.alterations().applied_to(original) catch refusal { fail refusal.error() }
   affected = affected_sheets(original, tower)
   Created(Edited(affected, drafts.add_building(edit tx, engineer, new.name, tower).id.value))
 }
 
-// In this order, each step can free the labels and heights that the next one needs.
-fn NewTower.adapt(self, take plan: Plan) -> Plan {
-  for floor in @remove_floors { plan.remove_floor(floor) }
-  plan.update_floors(@update_floors)
-  for floor in @insert_floors { _ = plan.insert_floor(floor) }
-  plan
+fn NewTower.alterations(self) -> Alterations {
+  Alterations { removed: @remove_floors, updated: @update_floors, inserted: @insert_floors }
 }

@@ -38,6 +38,11 @@ pub fn Floors.new() -> Floors { Floors { all: [], next_id: 1 } }
 
 pub fn Floors.has(self, id: FloorId) -> Bool { @all.any(floor => floor.id == id) }
 
+// Some floor has this id, or may once have had it.
+pub spec fn Floors.has_issued(self, id: FloorId) -> Bool { Int(id) < @next_id }
+
+pub spec fn Floors.remembers_ids_of(self, was: Floors) -> Bool { @next_id >= was.next_id }
+
 pub fn Floors.insert(edit self, label: Label, height_mm: Height) -> FloorId {
   claim succeeds == (old self).has_room_for(label, height_mm)
   claim if fails { self == old self }
@@ -62,9 +67,9 @@ pub spec fn Floors.has_room_for(self, label: Label, height_mm: Height) -> Bool {
   }
 }
 
-// The floors are those of `was` and `new`, whose id is its own.
+// The floors are those of `was` and `new`, whose id no floor has had before.
 pub spec fn Floors.gained(self, new: Floor, was: Floors) -> Bool {
-  not was.has(new.id)
+  not was.has_issued(new.id)
     and @all.has(new)
     and (every floor in was.all { @all.has(floor) })
     and every floor in @all { floor == new or was.all.has(floor) }

@@ -87,7 +87,7 @@ pub spec fn Plan.has_cars_of(self, was: Plan) -> Bool {
 }
 
 // Each car has the doors that it had, those of `doors` that are its own, and no others.
-spec fn Plan.gained_doors(self, floor: FloorId, doors: [Door], was: Plan) -> Bool {
+pub spec fn Plan.gained_doors(self, floor: FloorId, doors: [Door], was: Plan) -> Bool {
   every id, car in was.cars {
     @cars.get(id) is some(now) and every landing: Landing {
       now.landings.has(landing)
