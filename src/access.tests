@@ -1,40 +1,54 @@
 import keys
-import server/scenarios { TestClient, anonymous }
-import ./scenes { hire, test_keys, with_server }
+import server/scenarios { Reply, TestClient, anonymous }
+import server/two_worlds
+import ./scenes {
+  building_with_a_car, car_a, give_verdict, hire, mezzanine, submit_draft, test_keys, with_server,
+}
 
 with scenarios
 with Keys, keys.KeyChecks = test_keys()
 
-const for_everyone: List<Text> = ["GET /buildings", "GET /buildings/1/tables"]
-const for_reviewers: List<Text> = ["POST /buildings/1/revisions/1/review"]
+const for_everyone: List<Text> = ["GET /buildings", "GET /buildings/:building/tables"]
+const for_reviewers: List<Text> = ["POST /buildings/:building/revisions/:number/review"]
 
 const for_planners: List<Text> = [
-  "GET /buildings/1/draft",
-  "GET /buildings/1/draft/tables",
-  "GET /buildings/1/revisions",
-  "GET /buildings/1/revisions/1/plan",
-  "GET /buildings/1/revisions/1/tables",
+  "GET /buildings/:building/draft",
+  "GET /buildings/:building/draft/tables",
+  "GET /buildings/:building/revisions",
+  "GET /buildings/:building/revisions/:number/plan",
+  "GET /buildings/:building/revisions/:number/tables",
 ]
 
 const for_engineers: List<Text> = [
   "POST /buildings",
-  "PATCH /buildings/1",
-  "POST /buildings/1/copies",
-  "POST /buildings/1/revisions",
-  "POST /buildings/1/floors",
-  "PATCH /buildings/1/floors",
-  "DELETE /buildings/1/floors/1",
-  "POST /buildings/1/cars",
-  "PATCH /buildings/1/cars/1",
-  "DELETE /buildings/1/cars/1",
-  "PUT /buildings/1/cars/1/landings/1/rear",
-  "DELETE /buildings/1/cars/1/landings/1/rear",
-  "PUT /buildings/1/cars/1/buttons/1",
-  "DELETE /buildings/1/cars/1/buttons/1",
+  "PATCH /buildings/:building",
+  "POST /buildings/:building/copies",
+  "POST /buildings/:building/revisions",
+  "POST /buildings/:building/floors",
+  "PATCH /buildings/:building/floors",
+  "DELETE /buildings/:building/floors/:floor",
+  "POST /buildings/:building/cars",
+  "PATCH /buildings/:building/cars/:car",
+  "DELETE /buildings/:building/cars/:car",
+  "PUT /buildings/:building/cars/:car/landings/:floor/:side",
+  "DELETE /buildings/:building/cars/:car/landings/:floor/:side",
+  "PUT /buildings/:building/cars/:car/buttons/:number",
+  "DELETE /buildings/:building/cars/:car/buttons/:number",
 ]
 
+fn with_sample_ids(route: Str) -> Text {
+  route.split('/')
+    .map(part => match part {
+      ":side" => "rear"
+      ":building" | ":car" | ":floor" | ":number" => "1"
+      else => part
+    })
+    .join("/")
+}
+
 fn status_of(client: TestClient, route: Str) -> Int {
-  match route.cut(' ') {
+  request = with_sample_ids(route)
+  match request.cut(' ') {
     ("GET", some(path)) => client.get(path).status()
     ("POST", some(path)) => client.post(path, `{}`).status()
     ("PUT", some(path)) => client.put(path, `{}`).status()
@@ -57,4 +71,34 @@ test "each route admits its own roles, and no others" {
       }
     }
   })
+}
+
+// Leaves a rejected revision, a superseded one, a pending one and a later draft in building 1, and
+// a pending revision in building 2.
+fn do_unapproved_work(engineer: TestClient, reviewer: TestClient) -> Reply {
+  expect engineer.post("/buildings/1/floors", mezzanine).status() == 201
+  expect engineer.post("/buildings/1/cars", car_a.replace(`"A"`, `"B"`)).status() == 201
+  expect give_verdict(reviewer, submit_draft(engineer), "reject").status() == 200
+  for _ in 0..2 { _ = submit_draft(engineer) }
+  expect engineer.delete("/buildings/1/floors/1").status() == 200
+  engineer.post("/buildings/2/revisions", `{}`)
+}
+
+// Each write would take a world of its own, and other tests show that these refuse an installer.
+const refused_writes: List<Text> = for_engineers
+  + for_reviewers
+  + ["POST /accounts", "POST /accounts/:id/token", "DELETE /accounts/:id/token"]
+
+test "no reply to an installer depends on work that isn't approved" {
+  set_time_limit(5m)
+  two_worlds.run(with_server, worlds => {
+    aino = building_with_a_car()
+    (riitta, ilkka) = (hire("Riitta", "reviewer"), hire("Ilkka", "installer"))
+    expect aino.post("/buildings/1/copies", `{"name":"Never approved"}`).status() == 201
+    for _ in 0..2 { _ = give_verdict(riitta, submit_draft(aino), "approve") }
+
+    _ = worlds.secretly(owner: aino, outsiders: [ilkka], () => do_unapproved_work(aino, riitta))
+    worlds.also_get(List.filled_by(6, since => "/buildings/1/tables?since={since}"))
+    worlds.also_get(["/buildings/1/tables?car=2", "/buildings/2/tables"])
+  }, except: refused_writes)
 }
