@@ -1,8 +1,12 @@
 import keys
+import server/access_test { Customer }
+import server/request_search
 import server/scenarios { Reply, TestClient, anonymous }
+import server/test_db
 import server/two_worlds
 import ./scenes {
-  building_with_a_car, car_a, give_verdict, hire, mezzanine, submit_draft, test_keys, with_server,
+  admin, building_with_a_car, car_a, give_verdict, hire, mezzanine, submit_draft, test_keys,
+  with_server,
 }
 
 with scenarios
@@ -101,4 +105,75 @@ test "no reply to an installer depends on work that isn't approved" {
     worlds.also_get(List.filled_by(6, since => "/buildings/1/tables?since={since}"))
     worlds.also_get(["/buildings/1/tables?car=2", "/buildings/2/tables"])
   }, except: refused_writes)
+}
+
+// ## Every route, including any that's added later
+
+// The tests below make up their own requests, and copy these where that's hard.
+fn record_building(engineer: TestClient, path: Str) {
+  for at, label in ["K", "1", "2"] {
+    floor = json.object().put("label", label).put("height_mm", at * 6000).finish()
+    expect engineer.post("{path}/floors", floor).status() == 201
+  }
+
+  labels = `[{"id":1,"label":"P"},{"id":2,"label":"Aula"}]`
+  top_rear = `{"floor":3,"side":"rear"}`
+  goods = car_a.replace(`"A"`, `"Goods"`).replace("front", "rear")
+  tower = `{"name":"Twin","update_floors":`
+    + labels
+    + `,"insert_floors":[`
+    + mezzanine
+    + `,{"label":"R","height_mm":18000}]}`
+  expect engineer.patch("{path}/floors", `{"floors":` + labels + `}`).status() == 200
+  expect engineer.post("{path}/cars", car_a).status() == 201
+  expect engineer.post("{path}/cars", goods).status() == 201
+  expect engineer.put("{path}/cars/1/buttons/4", top_rear).status() == 200
+  expect engineer.patch("{path}/cars/1", `{"emergency_return":` + top_rear + `}`).status() == 200
+  for side in ["front", "rear"] {
+    expect engineer.put("{path}/cars/2/landings/1/{side}", "").status() == 200
+    expect engineer.delete("{path}/cars/2/landings/1/{side}").status() == 200
+  }
+
+  expect engineer.post("{path}/copies", tower).status() == 201
+}
+
+fn set_up_team(name: Str) -> Customer {
+  engineer = hire("{name} engineer", "engineer")
+  reviewer = hire("{name} reviewer", "reviewer")
+  installer = hire("{name} installer", "installer")
+  id = engineer.post("/buildings", json.object().put("name", name).finish()).int_at("id")
+  path = "/buildings/{id}"
+  record_building(engineer, path)
+  for number in 1..=2 {
+    expect engineer.post("{path}/revisions", `{}`).status() == 201
+    expect reviewer.post("{path}/revisions/{number}/review", `{"verdict":"approve"}`).status()
+      == 200
+  }
+
+  expect engineer.post("{path}/revisions", `{"note":"Not approved yet"}`).status() == 201
+  expect installer.get("{path}/tables?since=1").status() == 200
+
+  Customer {
+    people: [engineer, reviewer, installer],
+    staff: [admin()],
+    staff_only: ["/accounts/*"],
+    never_changes: [
+      ([engineer, reviewer, installer], "select account::text from account"),
+      ([reviewer, installer, admin()], "select building::text from building"),
+      ([installer, admin()], "select revision::text from revision"),
+      ([engineer], "select revision::text from revision where status in ('approved', 'rejected')"),
+      ([reviewer], "select building_id, number, plan::text from revision"),
+    ],
+    never_sees: [([installer], "select note from revision where status <> 'approved'")],
+  }
+}
+
+test "no route lets one role do another's work" {
+  set_time_limit(5m)
+  access_test.run(with_server, set_up_team, [:shared("/*")], read_rows: test_db.rows)
+}
+
+test "no request panics or breaks one of the database's rules" (seed: request_search.Seed) {
+  set_time_limit(5m)
+  request_search.run(with_server, seed, set_up_team, requests: 200)
 }
