@@ -7,6 +7,7 @@ import server/verbs { Verbs }
 import /src/access { Planner }
 import /src/drafts
 import /src/history { Snapshot }
+import /src/model/controller { table_of }
 import /src/model/differences { Sheet, sheet_for, sheets }
 import /src/model/ids { CarId }
 import /src/model/plan { Plan }
@@ -46,6 +47,16 @@ fn draft_tables(planner: Planner, edit tx: Tx, building: Int, wanted: Wanted) ->
 }
 
 fn make_tables(edit tx: Tx, building: Int, revision: Int?, plan: Plan, wanted: Wanted) -> Tables {
+  claim if succeeds {
+    last find_baseline returned found
+      and result.revision == revision
+      and result.compared_with == found?.number
+      and has_wanted_cars(result, plan_of(found), plan, wanted)
+      and every sheet in result.cars {
+        sheet.describes(table_of(plan_of(found), sheet.car), table_of(plan, sheet.car))
+      }
+  }
+
   baseline = find_baseline(edit tx, building, revision, wanted.since)
   earlier = baseline?.plan.value else Plan()
   cars: List<Sheet> = match wanted.car {
@@ -55,6 +66,17 @@ fn make_tables(edit tx: Tx, building: Int, revision: Int?, plan: Plan, wanted: W
 
   Tables { revision, compared_with: baseline?.number, cars }
 }
+
+spec fn has_wanted_cars(reply: Tables, earlier: Plan, plan: Plan, wanted: Wanted) -> Bool {
+  every car: CarId {
+    (any sheet in reply.cars { sheet.car == car }) == match wanted.car {
+      some(only) => car == only
+      none => earlier.cars.has(car) or plan.cars.has(car)
+    }
+  }
+}
+
+spec fn plan_of(baseline: Snapshot?) -> Plan { baseline?.plan.value else Plan() }
 
 fn find_baseline(edit tx: Tx, building: Int, revision: Int?, since: Int?) -> Snapshot? {
   var earlier = access.approved_revisions()
