@@ -111,15 +111,15 @@ test "no reply to an installer depends on work that isn't approved" {
 
 // The tests below make up their own requests, and copy these where that's hard.
 fn record_building(engineer: TestClient, path: Str) {
-  for at, label in ["K", "1", "2"] {
+  for at, label in ["K", "1", "2", "3"] {
     floor = json.object().put("label", label).put("height_mm", at * 6000).finish()
     expect engineer.post("{path}/floors", floor).status() == 201
   }
 
-  labels = `[{"id":1,"label":"P"},{"id":2,"label":"Aula"}]`
+  labels = `[{"id":2,"label":"Aula"},{"id":3,"label":"1"}]`
   top_rear = `{"floor":3,"side":"rear"}`
   goods = car_a.replace(`"A"`, `"Goods"`).replace("front", "rear")
-  tower = `{"name":"Twin","update_floors":`
+  tower = `{"name":"Twin","remove_floors":[1,4],"update_floors":`
     + labels
     + `,"insert_floors":[`
     + mezzanine

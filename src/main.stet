@@ -17,6 +17,19 @@ import ./api/floors
 import ./api/revisions
 import ./api/tables
 import ./database
+import ./drafts
+
+// Only these write to the database, so a new route can't quietly go round a draft's lock.
+claim never uses Db.write except [
+  accounts.add_account,
+  accounts.replace_token,
+  accounts.revoke_token,
+  buildings.rename_building,
+  drafts.add_building,
+  drafts.change,
+  revisions.submit,
+  revisions.review,
+]
 
 fn add_routes(edit router: http.Router<Text>) {
   accounts.add_routes(edit router)

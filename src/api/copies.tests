@@ -1,5 +1,5 @@
 import keys
-import server/scenarios
+import server/scenarios { TestClient }
 import /src/scenes {
   building_with_a_car, give_verdict, hire, mezzanine, submit_draft, test_keys, with_server,
 }
@@ -46,5 +46,28 @@ test "a copy can't leave out an emergency return, and one that's refused adds no
       == "emergency_return"
     expect aino.post(path, `{"name":"B","revision":1}`).status() == 404
     expect aino.get("/buildings").int_at("items.size") == 1
+  })
+}
+
+test "whatever fails, a copy is saved whole or not at all, and a retry doesn't make a second" {
+  set_time_limit(5m)
+  with_server(() => {
+    aino = building_with_a_car()
+    retrying = aino.with_header("idempotency-key", "twin")
+    body = `{"name":"Twin","remove_floors":[1],"insert_floors":[` + mezzanine + `]}`
+    whole = aino.get("/buildings/{aino.post(path, body).int_at("id")}/draft").body
+
+    _ = simulate(() => retrying.post(path, body))
+    expect copied_drafts(aino) == [whole] or copied_drafts(aino) == [whole, whole]
+    expect retrying.post(path, body).status() == 201
+    expect copied_drafts(aino) == [whole, whole]
+  })
+}
+
+fn copied_drafts(client: TestClient) -> List<Text> {
+  listed = client.get("/buildings")
+  List.filled_by(listed.int_at("items.size") - 1, at => {
+    id = listed.int_at("items.{at + 1}.id")
+    client.get("/buildings/{id}/draft").body
   })
 }

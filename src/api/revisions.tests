@@ -96,6 +96,23 @@ test "the database itself refuses to rewrite a revision, or to let its engineer 
   })
 }
 
+test "the database refuses to renumber or move a revision, or to have two pending" {
+  with_server(() => {
+    aino = building_with_a_car()
+    expect aino.post("/buildings", `{"name":"Another"}`).status() == 201
+    _ = submit_draft(aino)
+
+    expect not is_saved("update revision set number = 2")
+    expect not is_saved("update revision set building_id = 2")
+    for building in [1, 2] {
+      expect (building == 2) == is_saved("""
+        insert into revision (building_id, number, plan, note, status, engineer_id)
+        select {building}, 2, plan, note, 'pending', engineer_id from revision
+        """)
+    }
+  })
+}
+
 fn is_saved(statement: sql.Statement) -> Bool {
   with db.Pool = db.new_pool(), db.Db = test_db.of_scene() {
     db.transaction(tx => tx.execute(statement)) catch _ { return false }
