@@ -1,6 +1,7 @@
 import keys
 import tasks
 import server/scenarios { Reply, TestClient }
+import /src/model/samples { front, rear }
 import /src/scenes {
   building_with_a_car, building_with_floors, car_a, hire, mezzanine, open_connections, test_keys,
   with_server,
@@ -31,6 +32,35 @@ test "a car's name, doors, buttons and parking floor are edited, and then it's r
     expect not draft(aino).contains("parking_floor")
     expect aino.delete(path).text_at("cars.0.status") == "removed"
     expect aino.delete(path).text_at("code") == "unknown_car"
+  })
+}
+
+test "each route edits the car that it names, and leaves the cars beside it alone" {
+  with_server(() => {
+    aino = building_with_a_car()
+    for name in [`"B"`, `"C"`] {
+      _ = aino.post("/buildings/1/cars", car_a.replace(`"A"`, name))
+    }
+
+    (before, middle) = (draft(aino), "/buildings/1/cars/2")
+
+    expect aino.put("{middle}/landings/1/rear", "").status() == 200
+    expect aino.put("{middle}/buttons/1", `{"floor":1,"side":"rear"}`).status() == 200
+    expect aino.delete("{middle}/buttons/3").status() == 200
+    settings = `{"name":"D","parking_floor":1,"emergency_return":{"floor":3,"side":"rear"}}`
+    expect aino.patch(middle, settings).status() == 200
+    removed = aino.delete("{middle}/landings/2/front")
+    expect removed.int_at("cars.size") == 1 and removed.int_at("cars.0.car") == 2
+
+    edited = draft(aino)
+    expect edited.text_at("cars.1.name") == "D" and edited.int_at("cars.1.parking_floor") == 1
+    expect edited.json_at("cars.1.emergency_return") == `{"floor":3,"side":"rear"}`
+    expect edited.json_at("cars.1.buttons") == `[{"number":1,"landing":{"floor":1,"side":"rear"}}]`
+    doors = json.decode<List<Landing>>(edited.json_at("cars.1.landings"))
+    expect Set.of(doors) == Set.of([front(1), rear(1), front(3), rear(3)])
+
+    expect aino.delete(middle).status() == 200
+    expect draft(aino).json_at("cars") == "[{before.json_at("cars.0")},{before.json_at("cars.2")}]"
   })
 }
 
