@@ -101,23 +101,56 @@ The rest are under `/buildings/:id`.
 
 ## What's checked, and how
 
-NOTES.md lists the rules. These are **proved** of the code in src/model, for every plan:
+NOTES.md lists the rules.
 
-- A car's table has just the floors where it has a door, numbered 1, 2, 3… by height.
-- Each button, parking floor and emergency return is at a place that its car serves, and the table
-  gives it that floor's stop number.
-- After a floor is inserted, each of those leads to the same height and side as before.
-- Relabeling or moving floors changes neither their order nor the floor that any setting names.
-- A floor can be removed exactly when no car returns to it in an emergency, and settings that point
-  at other floors stay as they were. Removing a car's emergency door is refused.
-- Comparing two lists of stops or buttons reports each row that's new, different or gone, and never
-  pairs a row with itself. That a car's differences are made from the right lists is only tested.
+### Proved
 
-These are **checked at run time**. A saved plan is tested whenever it's read, for floors out of order
-and settings that point nowhere. The database refuses to delete a revision, to change its plan or its
-verdict, and to let its own engineer review it.
+These hold for every plan, in every call that doesn't panic.
 
-The rest is **only tested**: that each route makes the right edit and each edit to a car takes
-effect, unique labels, copying, roles, which revision an installer gets and what it's compared with,
-and that nothing is lost or done twice in races, retries and crashes. Random edits are compared with
-a model that knows only heights. slow/largest.py tries the largest building, and is run by hand.
+- **Tables.** A car's table has just the floors where it has a door, numbered 1, 2, 3… by height.
+  Each button, parking floor and emergency return is at a place that its car serves, and the table
+  lists it once, with that floor's stop number and label.
+- **Destinations.** After a floor is inserted or relabeled, each of those settings leads to the same
+  height and side as before.
+- **Inserting a floor** adds that floor and the doors that were asked for, and nothing else.
+- **Relabeling or moving floors** changes just the labels and heights that were given, and neither
+  the floors' order nor any car.
+- **Removing a floor** works exactly when no car returns to it in an emergency. It takes just that
+  floor, its doors and the settings that pointed at it.
+- **An edit to a car** takes effect and changes nothing else, except that a removed door takes its
+  buttons, and a floor's last door takes the parking too. Removing the emergency door is refused.
+  Adding, editing or removing a car leaves the floors and the other cars as they were.
+- **Refusals.** Each of those edits is refused only for the reasons that its claims list, and then
+  changes nothing. None repeats a floor's label or a car's name. Which spellings count as the same,
+  and that the limits are 250 floors and 150 cars, are only tested.
+- **A copied tower** has the floors that were kept, as they were updated, the new ones with their
+  doors, and no others. It has the same cars, with the same doors and settings apart from those on
+  a removed floor. A copy that removes an emergency return is refused. That a sound copy is
+  accepted is only tested.
+- **Differences.** A car's status is right, and its differences have each name, stop, button,
+  parking floor and emergency return that changed, once, with its own `before` and `after`, and
+  nothing else. They're empty exactly when it's `unchanged`. A reply of tables has those for just
+  the cars that were asked for.
+
+The proofs start from plans that have been loaded, and stop before a plan is saved or a reply
+becomes JSON. They don't see what any SQL does, or which edit a route asks for.
+
+### Checked by the compiler, or at run time
+
+- The compiler lets only the functions that src/main.stet lists write to the service's tables.
+- A saved plan is checked whenever it's read, for floors out of order and settings that point
+  nowhere. Repeated labels and names aren't looked for then.
+- The database refuses to delete or renumber a revision, to change its building, its plan or its
+  verdict, to let its own engineer review it, and to have two pending in a building.
+
+### Only tested
+
+- Work on one building leaves the others alone, and an installer gets the right revision, compared
+  with the right one. Random work on several buildings is compared with a plain list of them.
+- Each route makes the right edit, and admits only its own roles.
+- No reply to an installer depends on work that isn't approved.
+- Generated requests to every route cause no panic.
+- Nothing is lost, half saved or done twice in races, retries and crashes.
+
+Random edits and random copies are also compared with simple models. slow/largest.py tries the
+largest building, and is run by hand.
