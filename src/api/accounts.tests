@@ -1,5 +1,6 @@
 import keys
-import server/scenarios { anonymous }
+import tasks
+import server/scenarios { anonymous, wait }
 import /src/scenes { admin, hire, test_keys, with_server }
 
 with scenarios
@@ -35,5 +36,19 @@ test "a token stops working once it's replaced or revoked" {
     expect admin().delete("/accounts/3/token").status() == 204
     expect aino.get("/accounts").status() == 401 and eero.get("/accounts").status() == 401
     expect admin().post("/accounts/1/token", "").status() == 404
+  })
+}
+
+test "an admin who is being dismissed can't finish asking for a new token" {
+  with_server(() => {
+    aino = hire("Aino", "admin")
+    (renewed, revoked) = tasks.all(
+      () => aino.with_slow_body(1s).post("/accounts/2/token", `{}`),
+      () => {
+        wait(100ms)
+        admin().delete("/accounts/2/token")
+      },
+    )
+    expect revoked.status() == 204 and renewed.status() == 401
   })
 }
