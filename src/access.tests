@@ -1,12 +1,13 @@
 import keys
+import tasks
 import server/access_test { Customer }
 import server/request_search
-import server/scenarios { Reply, TestClient, anonymous }
+import server/scenarios { Reply, TestClient, anonymous, served_routes, wait }
 import server/test_db
 import server/two_worlds
 import ./scenes {
-  admin, building_with_a_car, car_a, give_verdict, hire, mezzanine, submit_draft, test_keys,
-  with_server,
+  admin, building_with_a_car, car_a, give_verdict, hire, mezzanine, open_connections, submit_draft,
+  test_keys, with_server,
 }
 
 with scenarios
@@ -105,6 +106,68 @@ test "no reply to an installer depends on work that isn't approved" {
     worlds.also_get(List.filled_by(6, since => "/buildings/1/tables?since={since}"))
     worlds.also_get(["/buildings/1/tables?car=2", "/buildings/2/tables"])
   }, except: refused_writes)
+}
+
+// ## Tokens that end while a request is under way
+
+// DELETE revokes the token, and POST replaces it.
+fn end_token(method: Str, account: Int) {
+  expect admin().call(method, "/accounts/{account}/token", "").status() is 201 | 204
+}
+
+test "no route writes for a token that ended while its request was arriving" {
+  set_time_limit(2m)
+  with_server(() => {
+    ending = each("DELETE", "POST")
+    writes = served_routes().filter(((method, _)) => method != "GET")
+    expect writes.size > for_engineers.size
+
+    for at, (method, pattern) in writes {
+      role = role_for("{method} {pattern}")
+      slow = hire("{role}", role.name).with_slow_body(1s)
+      (reply, _) = tasks.all(
+        () => slow.call(method, with_sample_ids(pattern), `{}`),
+        () => {
+          wait(100ms)
+          end_token(ending, account: at + 2)
+        },
+      )
+
+      expect reply.status() == 401
+    }
+  })
+}
+
+fn role_for(write: Str) -> Role {
+  if for_engineers.has(write) { return :engineer }
+  if for_reviewers.has(write) { :reviewer } else { :admin }
+}
+
+test "edits that are waiting their turn aren't saved after the admin is told that the token ended" {
+  with_server(() => {
+    (aino, riitta) = (building_with_a_car(), hire("Riitta", "reviewer"))
+    ending = each("DELETE", "POST")
+    open_connections()
+    (statuses, when_told) = tasks.all(
+      () => tasks.map_index(12, n => {
+        floor = json.object().put("label", "M{n}").put("height_mm", n + 1).finish()
+        aino.post("/buildings/1/floors", floor).status()
+      }),
+      () => {
+        while count_floors(riitta) == 3 {}
+        end_token(ending, account: 2)
+        count_floors(riitta)
+      },
+    )
+
+    expect count_floors(riitta) == when_told
+    expect statuses.count(status => status == 201) == when_told - 3
+    expect statuses.all(status => status is 201 | 401)
+  })
+}
+
+fn count_floors(planner: TestClient) -> Int {
+  planner.get("/buildings/1/draft").int_at("floors.size")
 }
 
 // ## Every route, including any that's added later
