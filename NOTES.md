@@ -23,6 +23,7 @@ The brief leaves these open. Each says what the service does until the owner dec
 5. An installer only gets tables that a reviewer approved, and what was approved never changes.
 6. The differences leave out nothing that changed, and list nothing that didn't.
 7. An edit is saved whole or not at all, and engineers who work at once don't lose each other's work.
+8. Once the admin is told that a token is revoked or replaced, nothing more is saved with it.
 
 ## Other rules
 - A building's floor labels are unique, and so are its cars' names, ignoring case and spaces at the
@@ -36,4 +37,6 @@ The brief leaves these open. Each says what the service does until the owner dec
 - A building has one pending revision at most. Submitting another supersedes it, and a verdict is final.
 - A copied tower has no revisions, so installers get nothing for it until one is approved.
 - An account has one role, which never changes, and applies to every building.
+- An account's writes take turns, even in different buildings. Ending its token waits for those that
+  are ahead, and a read that had already arrived may still be answered.
 - Buildings, revisions and accounts are never deleted.

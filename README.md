@@ -149,6 +149,7 @@ becomes JSON. They don't see what any SQL does, or which edit a route asks for.
   with the right one. Random work on several buildings is compared with a plain list of them.
 - Each route makes the right edit, and admits only its own roles.
 - No reply to an installer depends on work that isn't approved.
+- No route saves anything for a token that was revoked or replaced while its request was under way.
 - Generated requests to every route cause no panic.
 - Nothing is lost, half saved or done twice in races, retries and crashes.
 

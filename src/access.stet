@@ -6,7 +6,8 @@ import json { Json }
 import keys
 import sql { Row }
 import server/auth
-import server/http { MaybeStaff, SignedIn, Staff }
+import server/db { Tx }
+import server/http { SignedIn, Staff }
 import server/row_ids { Id }
 import server/tables
 import server/verbs
@@ -22,55 +23,91 @@ pub Role is Row
 // The first migration adds this account.
 const admin_id = 1
 
+// An account, and the token that it signed in with. The first admin's has no hash.
+pub type Bearer { account: Int, token_hash: [u8; 32]? }
+
+fn Bearer.account_id(self) -> Text { "{@account}" }
+
 data TokenOwner is Row { id: Int, role: Role }
 
 // The admin's token is a setting. Every other is stored, as its hash.
-pub fn sign_in(request: http.SignInRequest, admin_token: keys.Key) -> auth.SignIn<Text> {
+pub fn sign_in(request: http.SignInRequest, admin_token: keys.Key) -> auth.SignIn<Bearer> {
   proof = auth.verify_key("ADMIN_TOKEN", request.bearer(), admin_token) catch e {
     return auth.key_unavailable(e)
   }
 
   if proof is not none {
-    return auth.by_proof_lookup(proof, _ => :found("{admin_id}", Int(Role.admin)))
+    first_admin = Bearer { account: admin_id, token_hash: none }
+    return auth.by_proof_lookup_with_id(
+      proof,
+      _ => :found(first_admin, Int(Role.admin)),
+      Bearer.account_id,
+    )
   }
 
-  auth.by_hash(request.bearer(), hash => {
+  auth.by_hash_with_id(request.bearer(), hash => {
     owner = Accounts.whole().find_by_token<TokenOwner>("token_hash", hash) else return :unknown
-    :found("{owner.id}", Int(owner.role))
-  })
+    :found(Bearer { account: owner.id, token_hash: hash }, Int(owner.role))
+  }, Bearer.account_id)
+}
+
+// A token can end between signing in and saving, so each caller who may write is admitted through
+// this. Revoking or replacing the token then has to wait for the commit. The lock isn't a shared
+// one, because overlapping requests could hold that for good.
+fn hold_token(edit tx: Tx, bearer: Bearer) {
+  holder = tx.one<Int>("""
+    select id from {Accounts.rows()}
+    where id = {bearer.account} and token_hash is not distinct from {bearer.token_hash}
+    for no key update
+    """)
+  if holder is none { fail error.new(401, "The token was revoked or replaced.") }
+}
+
+pub check Admin {}
+
+pub Admin is verbs.Caller<Bearer> {
+  checks = ["admin"]
+  fn admit(take by: Staff<Bearer>, _: (), edit tx: Tx) -> Admin {
+    hold_token(edit tx, by.id)
+    Admin {}
+  }
 }
 
 pub check Engineer { pub id: Int }
 
-pub Engineer is verbs.Caller<Text> {
+pub Engineer is verbs.Caller<Bearer> {
   checks = ["engineer"]
-  fn admit(take by: SignedIn<Text>, _: (), edit _: verbs.NoDatabase) -> Engineer {
-    Engineer { id: account_with_role(by, [:engineer]) }
+  fn admit(take by: SignedIn<Bearer>, _: (), edit tx: Tx) -> Engineer {
+    check_role(by, [:engineer])
+    hold_token(edit tx, by.id)
+    Engineer { id: by.id.account }
   }
 }
 
 pub check Reviewer { pub id: Int }
 
-pub Reviewer is verbs.Caller<Text> {
+pub Reviewer is verbs.Caller<Bearer> {
   checks = ["reviewer"]
-  fn admit(take by: SignedIn<Text>, _: (), edit _: verbs.NoDatabase) -> Reviewer {
-    Reviewer { id: account_with_role(by, [:reviewer]) }
+  fn admit(take by: SignedIn<Bearer>, _: (), edit tx: Tx) -> Reviewer {
+    check_role(by, [:reviewer])
+    hold_token(edit tx, by.id)
+    Reviewer { id: by.id.account }
   }
 }
 
 // Someone who may see work that isn't approved yet.
 pub check Planner { pub id: Int }
 
-pub Planner is verbs.Caller<Text> {
+pub Planner is verbs.Caller<Bearer> {
   checks = ["engineer_or_reviewer"]
-  fn admit(take by: SignedIn<Text>, _: (), edit _: verbs.NoDatabase) -> Planner {
-    Planner { id: account_with_role(by, [:engineer, :reviewer]) }
+  fn admit(take by: SignedIn<Bearer>, _: (), edit _: verbs.NoDatabase) -> Planner {
+    check_role(by, [:engineer, :reviewer])
+    Planner { id: by.id.account }
   }
 }
 
-fn account_with_role(caller: SignedIn<Text>, allowed: [Role]) -> Int {
+fn check_role(caller: SignedIn<Bearer>, allowed: [Role]) {
   if not allowed.any(role => Int(role) == caller.role) { fail error.forbidden() }
-  caller.id.to_int() else panic("sign_in gives an account's number")
 }
 
 // ## Tables
@@ -78,11 +115,12 @@ fn account_with_role(caller: SignedIn<Text>, allowed: [Role]) -> Int {
 pub type Accounts {}
 Accounts is tables.Shared { name = "account" }
 
-pub fn accounts(_: Staff<Text>) -> sql.Writable<Accounts, sql.Everyone> { Accounts.rows() }
+pub fn accounts(_: Staff<Bearer>) -> sql.Rows<Accounts> { Accounts.rows().read_only() }
+pub fn accounts_to_add(_: Admin) -> sql.Writable<Accounts, sql.Everyone> { Accounts.rows() }
 
 // The first admin is left out, so that changing ADMIN_TOKEN always ends that account's last token.
-pub fn token_holders(admin: Staff<Text>) -> sql.Writable<Accounts, sql.Everyone> {
-  accounts(admin).where("id <> {admin_id}")
+pub fn token_holders(_: Admin) -> sql.Writable<Accounts, sql.Everyone> {
+  Accounts.rows().where("id <> {admin_id}")
 }
 
 pub data Colleague is Row { id: Int, name: Text }
@@ -100,7 +138,7 @@ pub Buildings is row_ids.Table {
 pub data Building is Json, Row { id: Id<Buildings>, name: Text }
 
 // These rows leave out the draft, which an installer mustn't see.
-pub fn buildings(_: SignedIn<Text>) -> sql.Rows<Building> {
+pub fn buildings(_: SignedIn<Bearer>) -> sql.Rows<Building> {
   "select id, name from {Buildings.rows()}"
 }
 

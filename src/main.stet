@@ -8,7 +8,7 @@ import system
 import server/config
 import server/db { Db, Tx }
 import server/http
-import ./access { Role }
+import ./access { Bearer, Role }
 import ./api/accounts
 import ./api/buildings
 import ./api/cars
@@ -31,7 +31,7 @@ claim never uses Db.write except [
   revisions.review,
 ]
 
-fn add_routes(edit router: http.Router<Text>) {
+fn add_routes(edit router: http.Router<Bearer>) {
   accounts.add_routes(edit router)
   buildings.add_routes(edit router)
   floors.add_routes(edit router)

@@ -31,8 +31,9 @@ def main():
     with running_server(), running_server(PORT + 1):
         engineer, reviewer, installer = hire("engineer"), hire("reviewer"), hire("installer")
         add_building(engineer)
+        rivals = [hire("engineer") for _ in range(MEZZANINES)]
         with ThreadPoolExecutor(12) as pool:
-            list(pool.map(lambda n: insert_mezzanine(engineer, n), range(MEZZANINES)))
+            list(pool.map(insert_mezzanine, rivals, range(MEZZANINES)))
         call(engineer, "POST", "/buildings/1/revisions", {}, 201)
         call(reviewer, "POST", "/buildings/1/revisions/1/review", {"verdict": "approve"})
 

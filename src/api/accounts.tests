@@ -1,7 +1,7 @@
 import keys
 import tasks
 import server/scenarios { anonymous, wait }
-import /src/scenes { admin, hire, test_keys, with_server }
+import /src/scenes { admin, hire, open_connections, test_keys, with_server }
 
 with scenarios
 with Keys, keys.KeyChecks = test_keys()
@@ -50,5 +50,17 @@ test "an admin who is being dismissed can't finish asking for a new token" {
       },
     )
     expect revoked.status() == 204 and renewed.status() == 401
+  })
+}
+
+test "of two admins who dismiss each other at once, one stays" {
+  with_server(() => {
+    admins = [hire("Aino", "admin"), hire("Eero", "admin")]
+    open_connections()
+    statuses = tasks.map_index(2, n => admins[n].delete("/accounts/{3 - n}/token").status())
+    expect statuses.sorted() == [204, 401]
+    for n, client in admins {
+      expect client.get("/accounts").status() == if statuses[n] == 204 { 200 } else { 401 }
+    }
   })
 }

@@ -3,13 +3,13 @@ import server/db { Page, Tx }
 import server/http { Created, SignedIn }
 import server/owned
 import server/verbs { Verbs }
-import /src/access { Building, Engineer, Planner }
+import /src/access { Bearer, Building, Engineer, Planner }
 import /src/drafts
 import /src/model/names { Name }
 import /src/model/plan { Plan }
 import ./plan_view { PlanView }
 
-pub fn add_routes(edit router: http.Router<Text>) {
+pub fn add_routes(edit router: http.Router<Bearer>) {
   router.read("GET /buildings", list_buildings)
   router.change("POST /buildings", add_building)
   router.change("PATCH /buildings/:building", rename_building)
@@ -18,7 +18,7 @@ pub fn add_routes(edit router: http.Router<Text>) {
 
 data Named is Json { name: Name }
 
-fn list_buildings(caller: SignedIn<Text>, paging: owned.Wanted<100>) -> Page<Building> {
+fn list_buildings(caller: SignedIn<Bearer>, paging: owned.Wanted<100>) -> Page<Building> {
   db.page<Building>(access.buildings(caller), "id", paging.page())
 }
 

@@ -4,7 +4,7 @@ import json { Json }
 import server/db { Tx }
 import server/http { Created }
 import server/verbs { Verbs }
-import /src/access { Engineer }
+import /src/access { Bearer, Engineer }
 import /src/drafts
 import /src/model/car { ButtonNumber, CarEdit, Landing, Side }
 import /src/model/ids { CarId, FloorId }
@@ -13,7 +13,7 @@ import /src/model/plan { NewCar }
 import ./edited { Edited }
 import ./plan_view { ButtonView }
 
-pub fn add_routes(edit router: http.Router<Text>) {
+pub fn add_routes(edit router: http.Router<Bearer>) {
   router.change("POST /buildings/:building/cars", add_car)
   router.change("PATCH /buildings/:building/cars/:car", update_car)
   router.change("DELETE /buildings/:building/cars/:car", remove_car)

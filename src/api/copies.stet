@@ -4,7 +4,7 @@ import json { Json }
 import server/db { Tx }
 import server/http { Created }
 import server/verbs { Verbs }
-import /src/access { Engineer }
+import /src/access { Bearer, Engineer }
 import /src/drafts
 import /src/history
 import /src/model/differences { affected_sheets }
@@ -15,7 +15,7 @@ import /src/model/plan { NewFloor }
 import /src/model/tower { Alterations }
 import ./edited { Edited }
 
-pub fn add_routes(edit router: http.Router<Text>) {
+pub fn add_routes(edit router: http.Router<Bearer>) {
   router.change("POST /buildings/:building/copies", copy_tower)
 }
 

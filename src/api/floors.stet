@@ -3,14 +3,14 @@ import json { Json }
 import server/db { Tx }
 import server/http { Created }
 import server/verbs { Verbs }
-import /src/access { Engineer }
+import /src/access { Bearer, Engineer }
 import /src/drafts
 import /src/model/floors { FloorUpdate }
 import /src/model/ids { FloorId }
 import /src/model/plan { NewFloor }
 import ./edited { Edited }
 
-pub fn add_routes(edit router: http.Router<Text>) {
+pub fn add_routes(edit router: http.Router<Bearer>) {
   router.change("POST /buildings/:building/floors", insert_floor)
   router.change("PATCH /buildings/:building/floors", update_floors)
   router.change("DELETE /buildings/:building/floors/:floor", remove_floor)

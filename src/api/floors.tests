@@ -47,10 +47,10 @@ test "a refused edit says why, and saves nothing" {
 
 test "engineers who insert floors at the same time lose none of them" {
   with_server(() => {
-    engineers = [building_with_floors(), hire("Eero", "engineer")]
+    engineers = [building_with_floors()] + List.filled_by(5, n => hire("Eero {n}", "engineer"))
     statuses = tasks.map_index(6, n => {
       floor = json.object().put("label", "{n + 3}").put("height_mm", 9000 + n * 3000).finish()
-      engineers[n % 2].post(path, floor).status()
+      engineers[n].post(path, floor).status()
     })
 
     expect statuses.all(status => status == 201)

@@ -7,12 +7,12 @@ import server/http { Created }
 import server/owned
 import server/row
 import server/verbs { Verbs }
-import /src/access { Engineer, Planner, Reviewer }
+import /src/access { Bearer, Engineer, Planner, Reviewer }
 import /src/drafts
 import /src/history
 import ./plan_view { PlanView }
 
-pub fn add_routes(edit router: http.Router<Text>) {
+pub fn add_routes(edit router: http.Router<Bearer>) {
   router.query("GET /buildings/:building/revisions", list_revisions)
   router.query("GET /buildings/:building/revisions/:number/plan", show_plan)
   router.change("POST /buildings/:building/revisions", submit)

@@ -64,13 +64,14 @@ test "of two reviewers who answer at once, the one who is told so decides" {
 test "submissions that race an approval get their own numbers, and don't undo it" {
   with_server(() => {
     (aino, riitta) = (building_with_a_car(), hire("Riitta", "reviewer"))
+    engineers = [aino, hire("Eero", "engineer"), hire("Elli", "engineer")]
     (first, approver) = (submit_draft(aino), each(0..3))
     open_connections()
     replies = tasks.map_index(3, n => {
       if n == approver {
         give_verdict(riitta, first, "approve")
       } else {
-        aino.post("/buildings/1/revisions", `{}`)
+        engineers[n].post("/buildings/1/revisions", `{}`)
       }
     })
 

@@ -4,7 +4,7 @@ import json { Json }
 import server/db { Tx }
 import server/http { SignedIn }
 import server/verbs { Verbs }
-import /src/access { Planner }
+import /src/access { Bearer, Planner }
 import /src/drafts
 import /src/history { Snapshot }
 import /src/model/controller { table_of }
@@ -12,7 +12,7 @@ import /src/model/differences { Sheet, sheet_for, sheets }
 import /src/model/ids { CarId }
 import /src/model/plan { Plan }
 
-pub fn add_routes(edit router: http.Router<Text>) {
+pub fn add_routes(edit router: http.Router<Bearer>) {
   router.query("GET /buildings/:building/tables", approved_tables)
   router.query("GET /buildings/:building/revisions/:number/tables", revision_tables)
   router.query("GET /buildings/:building/draft/tables", draft_tables)
@@ -24,7 +24,7 @@ data Wanted is http.Query { car: CarId? = none, since: Int? = none }
 // The draft has no `revision`. If nothing was approved earlier, there's no `compared_with`.
 data Tables is Json { revision: Int?, compared_with: Int?, cars: List<Sheet> }
 
-fn approved_tables(_: SignedIn<Text>, edit tx: Tx, building: Int, wanted: Wanted) -> Tables {
+fn approved_tables(_: SignedIn<Bearer>, edit tx: Tx, building: Int, wanted: Wanted) -> Tables {
   approved = history.latest(edit tx, access.approved_revisions(), building)
     else fail error.new(404, "Building {building} has no approved revision.", "nothing_approved")
   make_tables(edit tx, building, approved.number, approved.plan.value, wanted)
