@@ -50,6 +50,12 @@ test "no two cars share a name" {
   expect plan.cars[local].name == "LOCAL"
 }
 
+test "a zero-width space doesn't make a label or a name a different one" {
+  var plan = office()
+  expect plan.insert_floor(NewFloor { label: "1\u{200b}", height_mm: 3000 }) fails :label_repeated
+  expect plan.edit_car(express, :rename("Local\u{200b}")) fails :name_taken(_)
+}
+
 test "a building has up to 150 cars, and a removed car's id isn't used again" {
   var plan = office()
   spare = NewCar { name: "Spare", landings: [front(1)], emergency_return: front(1) }
