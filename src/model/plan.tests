@@ -1,3 +1,4 @@
+import arrays
 import ./samples { express, front, local, mezzanine, office, rear }
 
 test "a new floor gets just the doors that were asked for" {
@@ -54,6 +55,58 @@ test "a zero-width space doesn't make a label or a name a different one" {
   var plan = office()
   expect plan.insert_floor(NewFloor { label: "1\u{200b}", height_mm: 3000 }) fails :label_repeated
   expect plan.edit_car(express, :rename("Local\u{200b}")) fails :name_taken(_)
+}
+
+table Invisible      | text: Str {
+  nothing            | ""
+  soft_hyphen        | "\u{ad}"
+  grapheme_joiner    | "\u{34f}"
+  zero_width_space   | "\u{200b}"
+  variation_selector | "\u{fe0f}"
+  byte_order_mark    | "\u{feff}"
+}
+
+table Gap     | text: Str {
+  plain       | " "
+  doubled     | "  "
+  no_break    | "\u{a0}"
+  narrow      | "\u{202f}"
+  interrupted | " \u{200b} "
+}
+
+table Letter   | text: Str {
+  capital      | "Ä"
+  small        | "ä"
+  in_two_parts | "A\u{308}"
+}
+
+// One way to write "Ä 1".
+data Spelling { letter: Letter, gap: Gap, margin: Gap?, hidden: [Invisible; 3] }
+
+fn Spelling.written(self) -> Text {
+  [first, middle, last] = arrays.map(@hidden, invisible => invisible.text)
+  "{first}{@letter.text}{middle}{@gap.text}1{@margin?.text else ""}{last}"
+}
+
+test "no edit gives two floors or two cars names that read the same" (
+  one: Spelling,
+  other: Spelling,
+) {
+  var plan = office()
+  plan.update_floors([FloorUpdate { id: FloorId(1), label: one.written() }])
+  plan.edit_car(local, :rename(one.written()))
+
+  twin = other.written()
+  expect plan.insert_floor(NewFloor { label: twin, height_mm: 3000 }) fails :label_repeated
+  expect plan.update_floors([FloorUpdate { id: FloorId(2), label: twin }]) fails :label_repeated
+  expect plan.edit_car(express, :rename(twin)) fails :name_taken(_)
+  twin_car = NewCar { name: twin, landings: [front(1)], emergency_return: front(1) }
+  expect plan.add_car(twin_car) fails :name_taken(_)
+
+  for different in ["A 1", "Ä1", "Ä-1", "Ä 11"] {
+    plan.update_floors([FloorUpdate { id: FloorId(2), label: different }])
+    plan.edit_car(express, :rename(different))
+  }
 }
 
 test "a building has up to 150 cars, and a removed car's id isn't used again" {
