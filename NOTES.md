@@ -26,8 +26,11 @@ The brief leaves these open. Each says what the service does until the owner dec
 8. Once the admin is told that a token is revoked or replaced, nothing more is saved with it.
 
 ## Other rules
-- A building's floor labels are unique, and so are its cars' names, ignoring case and spaces at the
-  ends. Buildings' names needn't be.
+- A building's floor labels are unique, and so are its cars' names, ignoring case, invisible
+  characters, spaces at the ends, and the kind and number of spaces between words. Buildings' names
+  needn't be.
+- A saved plan that repeats a label or a name is still served. Until its labels differ, no floor can
+  be inserted, and an update of its floors or a copy has to make them differ.
 - No two floors have the same height, and a change of height can't take a floor past another.
 - The id of a removed floor or car is never used again. A copied tower starts with the original's ids.
 - A new floor gets no buttons, and a car with no door there keeps its stop numbers.

@@ -1,6 +1,5 @@
 // A building's floors, from the lowest to the highest.
 import json { Json }
-import unicode
 import ./ids { FloorId }
 import ./names { Label }
 import ./refusal { Refusal }
@@ -142,7 +141,7 @@ fn rises(floors: [Floor]) -> Bool {
 fn repeats_a_label(floors: [Floor]) -> Bool {
   claim result == not has_distinct_labels(floors)
 
-  Set.of(floors.map(floor => unicode.name_key(floor.label))).size < floors.size
+  Set.of(floors.map(floor => names.key(floor.label))).size < floors.size
 }
 
 spec fn has_distinct_labels(floors: [Floor]) -> Bool {
@@ -151,6 +150,4 @@ spec fn has_distinct_labels(floors: [Floor]) -> Bool {
   }
 }
 
-spec fn are_alike(one: Label, other: Label) -> Bool {
-  unicode.name_key(one) == unicode.name_key(other)
-}
+spec fn are_alike(one: Label, other: Label) -> Bool { names.key(one) == names.key(other) }

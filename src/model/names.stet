@@ -10,6 +10,17 @@ fn is_legible(text: Str, max_chars: Int) -> Bool {
     and text.chars.any(char => not char.is_space() and not unicode.is_default_ignorable(char))
 }
 
+// Names that read the same have the same key, whatever their case, their kinds of space and their
+// invisible characters.
+pub fn key(name: Str) -> Text {
+  var visible = ""
+  for char in name.chars {
+    if not unicode.is_default_ignorable(char) { visible.push_char(char) }
+  }
+
+  unicode.name_key(unicode.words(visible).join(" "))
+}
+
 test "a label or a name has to be short and visible" {
   expect not is_legible(
     each("", " ", "\u{a0}", "1\n", "\u{0}", "\u{200b}", "\u{200b} \u{200b}", "seventeen letters"),

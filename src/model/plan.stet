@@ -1,6 +1,5 @@
 // A building's floors and cars, and the edits that keep the two in step.
 import json { Json }
-import unicode
 import ./car { Car, CarEdit, Landing, Side }
 import ./floors { Floor, FloorUpdate, Floors, Height, after_updates }
 import ./ids { CarId, FloorId }
@@ -39,9 +38,7 @@ spec fn Plan.has_distinct_names(self) -> Bool {
 
 // No car has this name, apart from `owner`.
 spec fn Plan.is_name_free(self, name: Name, owner: CarId?) -> Bool {
-  every id, car in @cars {
-    owner == id or unicode.name_key(car.name) != unicode.name_key(name)
-  }
+  every id, car in @cars { owner == id or names.key(car.name) != names.key(name) }
 }
 
 // ## Floors
@@ -226,8 +223,8 @@ fn Plan.check_has_floor(self, floor: FloorId) {
 }
 
 fn Plan.check_name_is_free(self, name: Str, wanted_by: CarId) {
-  key = unicode.name_key(name)
+  key = names.key(name)
   for id, car in @cars {
-    if id != wanted_by and unicode.name_key(car.name) == key { fail Refusal.name_taken(id) }
+    if id != wanted_by and names.key(car.name) == key { fail Refusal.name_taken(id) }
   }
 }

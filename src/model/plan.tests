@@ -129,3 +129,10 @@ test "a saved plan isn't read if its floors are out of order, or a setting point
   expect json.try_decode<Plan>(saved) == office()
   expect json.try_decode<Plan>(saved.replace(sound, damaged)) is none
 }
+
+test "a saved plan that repeats a label is still read, and relabeling mends it" {
+  var plan = json.decode<Plan>(json.encode(office()).replace(`"label":"K"`, `"label":"1\u200b"`))
+  expect plan.insert_floor(mezzanine()) fails :label_repeated
+  plan.update_floors([FloorUpdate { id: FloorId(1), label: "K" }])
+  expect plan == office()
+}
