@@ -120,20 +120,22 @@ These hold for every plan, in every call that doesn't panic.
 - **An edit to a car** takes effect and changes nothing else, except that a removed door takes its
   buttons, and a floor's last door takes the parking too. Removing the emergency door is refused.
   Adding, editing or removing a car leaves the floors and the other cars as they were.
+- **Ids.** A new floor or car never gets the id of one that was removed.
 - **Refusals.** Each of those edits is refused only for the reasons that its claims list, and then
   changes nothing. None repeats a floor's label or a car's name. Which spellings count as the same,
   and that the limits are 250 floors and 150 cars, are only tested.
 - **A copied tower** has the floors that were kept, as they were updated, the new ones with their
   doors, and no others. It has the same cars, with the same doors and settings apart from those on
-  a removed floor. A copy that removes an emergency return is refused. That a sound copy is
-  accepted is only tested.
+  a removed floor. A copy that removes an emergency return is refused. One that only updates floors
+  is accepted just when that update would be. That other sound copies are accepted is only tested.
 - **Differences.** A car's status is right, and its differences have each name, stop, button,
   parking floor and emergency return that changed, once, with its own `before` and `after`, and
   nothing else. They're empty exactly when it's `unchanged`. A reply of tables has those for just
-  the cars that were asked for.
+  the cars that were asked for, once each.
+- **Saving.** A plan's JSON reads back as the same plan. Its trip through Postgres is only tested.
 
-The proofs start from plans that have been loaded, and stop before a plan is saved or a reply
-becomes JSON. They don't see what any SQL does, or which edit a route asks for.
+The proofs start from plans that have been loaded, and stop before a reply becomes JSON. They don't
+see what any SQL does, which edit a route asks for, or which `code` a refusal has.
 
 ### Checked by the compiler, or at run time
 

@@ -68,7 +68,7 @@ fn make_tables(edit tx: Tx, building: Int, revision: Int?, plan: Plan, wanted: W
 }
 
 spec fn has_wanted_cars(reply: Tables, earlier: Plan, plan: Plan, wanted: Wanted) -> Bool {
-  every car: CarId {
+  reply.cars.all_distinct(sheet => sheet.car) and every car: CarId {
     (any sheet in reply.cars { sheet.car == car }) == match wanted.car {
       some(only) => car == only
       none => earlier.cars.has(car) or plan.cars.has(car)

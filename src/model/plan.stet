@@ -26,6 +26,9 @@ pub type Plan { pub readonly floors: Floors, pub readonly cars: Map<CarId, Car>,
 
 pub Plan is Json { is_saved = true }
 
+// No plan changes or becomes unreadable by being written as JSON.
+claim every plan: Plan { json.try_decode<Plan>(json.encode(plan)) == plan }
+
 pub fn Plan.new() -> Plan {
   claim result.floors.all.is_empty() and result.cars.is_empty()
 
@@ -155,6 +158,9 @@ pub fn Plan.add_car(edit self, new: NewCar) -> CarId {
   claim if succeeds {
     not (old @cars).has(result) and @differs_only_in(result, old self)
   }
+
+  // No car has had this id, so an installer is never shown a new car as a change to a removed one.
+  claim if succeeds { Int(result) >= old @next_car_id }
 
   claim if succeeds { @cars.get(result) is some(car) and is_as_described(car, new) }
 

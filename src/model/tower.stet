@@ -14,6 +14,10 @@ pub data Alterations {
 // In this order, each step can free the labels and heights that the next one needs.
 pub fn Alterations.applied_to(self, original: Plan) -> Plan {
   claim if original.cars.any((_, car) => @removed.has(car.emergency_return.floor)) { fails }
+  claim if @removed.is_empty() and @inserted.is_empty() {
+    succeeds == original.floors.allows(@updated)
+  }
+
   claim if succeeds { result.has_cars_of(original) }
   claim if succeeds { keeps_settings(original, result, @removed) }
   claim if succeeds { keeps_doors(original, result, @removed) }
@@ -105,6 +109,7 @@ spec fn has_just_doors(tower: Plan, floor: FloorId, doors: [Door]) -> Bool {
 }
 
 fn remove_floors(edit plan: Plan, removed: [FloorId]) {
+  claim if removed.is_empty() { succeeds and plan.floors == old plan.floors }
   claim if succeeds { results_from_removing(old plan, plan, removed) }
 
   for at, floor in removed {
@@ -129,6 +134,7 @@ spec fn results_from_removing(was: Plan, now: Plan, removed: [FloorId]) -> Bool 
 }
 
 fn insert_floors(edit plan: Plan, inserted: [NewFloor]) {
+  claim if inserted.is_empty() { succeeds }
   claim if succeeds { results_from_inserting(old plan, plan, inserted) }
 
   for at, new in inserted {
