@@ -57,7 +57,8 @@ The last reply shows, among its differences, that the car parks at the same floo
 
 ## Routes
 
-Each takes a bearer token, apart from `GET /healthz`. A `?` marks a field that may be left out.
+Each takes a bearer token, apart from `GET /healthz`, which doesn't ask the database. A `?` marks a
+field that may be left out.
 
 | Route | Who | Body |
 |-|-|-|
@@ -93,8 +94,9 @@ The rest are under `/buildings/:id`.
   each car that it affected, including any button or parking floor that was dropped.
 - **A refusal** has an `error` in words. If a rule refused it, it has a `code` too, such as
   `emergency_return`.
-- **A write** that's retried with the same `Idempotency-Key` header is done once. The exception is
-  asking for a token, which always makes a new one.
+- **A write** that's retried with the same `Idempotency-Key` header within a day is done once. The
+  retry gets the first reply, or 409 `already_done` if that was over 1 MiB. The exception is asking
+  for a token, which always makes a new one.
 - **A list** comes in pages. Pass its `next` as `?after=`.
 - **Limits:** 250 floors and 150 cars in a building, buttons 1 to 500 in a car, heights within 5 km
   of zero, 16 characters in a label, 100 in a name, 2,000 in a note or a comment, and 1 MiB in a body.
@@ -150,7 +152,8 @@ see what any SQL does, which edit a route asks for, or which `code` a refusal ha
 - Work on one building leaves the others alone, and an installer gets the right revision, compared
   with the right one. Random work on several buildings is compared with a plain list of them.
 - Each route makes the right edit, and admits only its own roles.
-- No reply to an installer depends on work that isn't approved.
+- No reply to an installer depends on a draft, or on a revision that isn't approved. They do see
+  every building's current name.
 - No route saves anything for a token that was revoked or replaced while its request was under way.
 - Generated requests to every route cause no panic.
 - Nothing is lost, half saved or done twice in races, retries and crashes.
