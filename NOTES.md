@@ -1,28 +1,8 @@
 # Notes
 
 ## Open questions
-The brief leaves these open. Each says what the service does until the owner decides otherwise.
-
-- **What is a tower?** Here it's a building of its own. Copying one makes a new building, which may
-  gain and lose floors on the way. Towers that share a podium share nothing once they're copied.
-- **What happens to a button or a parking floor whose landing is removed?** The button is removed
-  and the parking floor is cleared, and the reply lists both. Neither is moved to a nearby floor,
-  since nobody chose that. The alternative is to refuse, as for an emergency return.
-- **Which revision is "the last approved one"?** The latest that was approved before the one being
-  read. An installer who skipped some can ask for the differences from an earlier one. One who
-  doesn't is told `unchanged` of a car that changed in a skipped revision, and isn't told of a car
-  that was removed there. The alternative is to record which revision each car has installed.
-- **Do controllers count stops from 0 or from 1?** Here the lowest stop is 1, and a floor with a
-  front and a rear door is one stop.
-- **Is the admin trusted with approvals?** An admin can issue a token for any account, so one person
-  could both submit and approve under others' names. The alternative is that people sign in themselves.
-- **May installers see a building that has nothing approved?** They see its name, and no more. The
-  alternative is to leave it out of their list.
-- **Which characters can a controller show?** Here a label may be in any script, so a Latin and a
-  Cyrillic K are two labels, and a blank braille cell counts as visible. The alternative is a fixed alphabet.
-- **Should a saved plan that repeats a label or a car's name be refused?** No edit makes one, but one
-  that's in the database can still be read, submitted and approved. Refusing to read it would leave
-  installers without tables, and engineers with no way to mend it.
+- **Is a car urgent if its emergency return has only moved?** The landing may have a new height or
+  stop number that its controller doesn't know. The car still serves it, so it's due but not urgent.
 
 ## Rules that must always hold
 1. A car's stops are numbered 1, 2, 3… from its lowest floor up, whatever the labels say.
@@ -35,8 +15,27 @@ The brief leaves these open. Each says what the service does until the owner dec
 6. The differences leave out nothing that changed, and list nothing that didn't.
 7. An edit is saved whole or not at all, and engineers who work at once don't lose each other's work.
 8. Once the admin is told that a token is revoked or replaced, nothing more is saved with it.
+9. Making the changes that a building's work lists for a car, to the table that its controller holds,
+   gives exactly its latest approved table, however many revisions were skipped.
+10. What a controller holds changes only by an accepted report that names it, and is always an
+    approved revision or nothing.
+11. Reports are never changed or lost, and each starts from what the car's previous report left, even
+    when installers report at once.
 
 ## Other rules
+- A tower is a building of its own. Copying one makes a new building, which may gain and lose floors
+  on the way. Towers that share a podium share nothing once they're copied.
+- When a landing is removed, its buttons are removed too, and the reply lists them, along with a
+  parking floor that was cleared. Neither is moved to a nearby floor.
+- The tables compare with the latest revision that was approved before the one being read, whatever
+  the controllers hold. Only the work compares with those.
+- A floor with a front and a rear door is one stop.
+- The admin is trusted, and can issue a token for any account.
+- Installers see the name of a building that has nothing approved, and no more.
+- A label may be in any script, so a Latin and a Cyrillic K are two labels, and a blank braille cell
+  counts as visible.
+- A saved plan that repeats a label or a car's name can still be read, submitted and approved, though
+  no edit makes one.
 - A building's floor labels are unique, and so are its cars' names, ignoring case, invisible
   characters, spaces at the ends, and the kind and number of spaces between words. Buildings' names
   needn't be.
@@ -50,6 +49,9 @@ The brief leaves these open. Each says what the service does until the owner dec
 - A whole car can be removed, along with its emergency return.
 - A building has one pending revision at most. Submitting another supersedes it, and a verdict is final.
 - A copied tower has no revisions, so installers get nothing for it until one is approved.
+- Controllers start empty, also in a copied tower, and in a building from before reports were kept.
+- A report for an unknown building gets `not_approved`, and its work gets `nothing_approved`.
+- A `from` that's null counts as left out, and the log leaves it out.
 - An account has one role, which never changes, and applies to every building.
 - An account's writes take turns, even in different buildings. Ending its token waits for those that
   are ahead, and a read that had already arrived may still be answered.
