@@ -8,6 +8,7 @@ import sql { Row }
 import server/auth
 import server/db { Tx }
 import server/http { SignedIn, Staff }
+import server/row
 import server/row_ids { Id }
 import server/tables
 import server/verbs
@@ -95,6 +96,17 @@ pub Reviewer is verbs.Caller<Bearer> {
   }
 }
 
+pub check Installer { pub id: Int }
+
+pub Installer is verbs.Caller<Bearer> {
+  checks = ["installer"]
+  fn admit(take by: SignedIn<Bearer>, _: (), edit tx: Tx) -> Installer {
+    check_role(by, [:installer])
+    hold_token(edit tx, by.id)
+    Installer { id: by.id.account }
+  }
+}
+
 // Someone who may see work that isn't approved yet.
 pub check Planner { pub id: Int }
 
@@ -161,4 +173,30 @@ pub fn revisions_to_review(_: Reviewer) -> sql.Writable<Revisions, sql.Everyone>
 // These are the only plans that an installer can reach.
 pub fn approved_revisions() -> sql.Rows<Revisions> {
   Revisions.rows().where("status = 'approved'").read_only()
+}
+
+// Makes a building's reports take turns until the commit. It locks the first approved revision,
+// which stays the first, and not the building, so that reports and edits don't wait for each other.
+// Find an approved revision before calling this, or there may be nothing to lock.
+pub fn lock_reports(edit tx: Tx, _: Installer, building: Int) {
+  _ = row.required(tx.one<Int>("""
+    select number from {Revisions.rows()} where building_id = {building} and status = 'approved'
+    order by number limit 1 for no key update
+    """))
+}
+
+pub type Installations {}
+Installations is tables.Shared { name = "installation" }
+
+pub fn installations_to_add(_: Installer) -> sql.Writable<Installations, sql.Everyone> {
+  Installations.rows()
+}
+
+pub type InstalledCars {}
+InstalledCars is tables.Shared { name = "installed_car" }
+
+pub fn installed_cars() -> sql.Rows<InstalledCars> { InstalledCars.rows().read_only() }
+
+pub fn installed_cars_to_add(_: Installer) -> sql.Writable<InstalledCars, sql.Everyone> {
+  InstalledCars.rows()
 }

@@ -6,8 +6,8 @@ import server/scenarios { Reply, TestClient, anonymous, served_routes, wait }
 import server/test_db
 import server/two_worlds
 import ./scenes {
-  admin, building_with_a_car, car_a, give_verdict, hire, mezzanine, open_connections, submit_draft,
-  test_keys, with_server,
+  admin, building_with_a_car, car_a, give_verdict, hire, mezzanine, open_connections, send_report,
+  submit_draft, test_keys, with_server,
 }
 
 with scenarios
@@ -15,6 +15,7 @@ with Keys, keys.KeyChecks = test_keys()
 
 const for_everyone: List<Text> = ["GET /buildings", "GET /buildings/:building/tables"]
 const for_reviewers: List<Text> = ["POST /buildings/:building/revisions/:number/review"]
+const for_installers: List<Text> = ["POST /buildings/:building/installations"]
 
 const for_planners: List<Text> = [
   "GET /buildings/:building/draft",
@@ -65,12 +66,13 @@ fn status_of(client: TestClient, route: Str) -> Int {
 
 test "each route admits its own roles, and no others" {
   with_server(() => {
-    routes = for_everyone + for_reviewers + for_planners + for_engineers
+    routes = for_everyone + for_installers + for_reviewers + for_planners + for_engineers
     for route in routes { expect status_of(anonymous(), route) == 401 }
     for role in Role.all {
       client = hire(role.name, role.name)
       expect routes.filter(route => status_of(client, route) != 403) == match role {
-        :installer | :admin => for_everyone
+        :admin => for_everyone
+        :installer => for_everyone + for_installers
         :reviewer => for_everyone + for_reviewers + for_planners
         :engineer => for_everyone + for_planners + for_engineers
       }
@@ -103,6 +105,11 @@ test "no reply to an installer depends on work that isn't approved" {
     for _ in 0..2 { _ = give_verdict(riitta, submit_draft(aino), "approve") }
 
     _ = worlds.secretly(owner: aino, outsiders: [ilkka], () => do_unapproved_work(aino, riitta))
+    expect send_report(ilkka, `{"revision":1,"cars":[{"car":1}]}`).status() == 201
+    for revision in 2..=6 {
+      expect send_report(ilkka, `{"cars":[{"car":2}],"revision":` + "{revision}}").status() == 404
+    }
+
     worlds.also_get(List.filled_by(6, since => "/buildings/1/tables?since={since}"))
     worlds.also_get(["/buildings/1/tables?car=2", "/buildings/2/tables"])
   }, except: refused_writes)
@@ -140,6 +147,7 @@ test "no route writes for a token that ended while its request was arriving" {
 
 fn role_for(write: Str) -> Role {
   if for_engineers.has(write) { return :engineer }
+  if for_installers.has(write) { return :installer }
   if for_reviewers.has(write) { :reviewer } else { :admin }
 }
 
@@ -215,6 +223,12 @@ fn set_up_team(name: Str) -> Customer {
 
   expect engineer.post("{path}/revisions", `{"note":"Not approved yet"}`).status() == 201
   expect installer.get("{path}/tables?since=1").status() == 200
+  for visit in [
+    `{"revision":1,"cars":[{"car":1},{"car":2}],"note":"First visit"}`,
+    `{"revision":1,"cars":[{"car":1,"from":1}]}`,
+  ] {
+    expect installer.post("{path}/installations", visit).status() == 201
+  }
 
   Customer {
     people: [engineer, reviewer, installer],
@@ -226,6 +240,8 @@ fn set_up_team(name: Str) -> Customer {
       ([installer, admin()], "select revision::text from revision"),
       ([engineer], "select revision::text from revision where status in ('approved', 'rejected')"),
       ([reviewer], "select building_id, number, plan::text from revision"),
+      ([engineer, reviewer, admin()], "select installation::text from installation"),
+      ([engineer, reviewer, admin()], "select installed_car::text from installed_car"),
     ],
     never_sees: [([installer], "select note from revision where status <> 'approved'")],
   }

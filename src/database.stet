@@ -62,5 +62,64 @@ pub Migrations is db.Schema {
         """,
     ),
     db_rules.on_delete("revision_is_kept", "revision", "false"),
+
+    // The log is the only record of what a controller holds, which is its last row's `held_after`.
+    // A null there, or in `held_before`, is an empty controller.
+    db.step(
+      "create_installation",
+      """
+        create table installation (
+          building_id bigint not null,
+          number bigint not null,
+          revision bigint not null,
+          note text not null,
+          installer_id bigint not null references account,
+          installed_at timestamptz not null default clock_timestamp(),
+          primary key (building_id, number),
+          foreign key (building_id, revision) references revision);
+        create table installed_car (
+          building_id bigint not null,
+          number bigint not null,
+          position bigint not null,
+          car bigint not null,
+          held_before bigint,
+          held_after bigint,
+          primary key (building_id, car, number),
+          unique (building_id, number, position),
+          foreign key (building_id, number) references installation)
+        """,
+    ),
+    db_rules.on_insert(
+      "installation_is_approved",
+      "installation",
+      """
+        exists (
+          select 1 from revision
+          where building_id = new.building_id and number = new.revision and status = 'approved')
+        """,
+    ),
+    db_rules.on_insert(
+      "installed_car_gets_its_revision",
+      "installed_car",
+      """
+        new.held_after is null or new.held_after = (
+          select revision from installation
+          where building_id = new.building_id and number = new.number)
+        """,
+    ),
+    db_rules.on_insert(
+      "installed_car_follows_the_last",
+      "installed_car",
+      """
+        new.held_before is not distinct from (
+          select held_after from installed_car
+          where building_id = new.building_id and car = new.car and number < new.number
+          order by number desc limit 1)
+        """,
+    ),
+    db_rules.on_update("installation_is_final", "installation", "false"),
+    db_rules.on_delete("installation_is_kept", "installation", "false"),
+    db_rules.on_update("installed_car_is_final", "installed_car", "false"),
+    db_rules.on_delete("installed_car_is_kept", "installed_car", "false"),
   ]
 }

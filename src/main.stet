@@ -14,10 +14,12 @@ import ./api/buildings
 import ./api/cars
 import ./api/copies
 import ./api/floors
+import ./api/installations
 import ./api/revisions
 import ./api/tables
 import ./database
 import ./drafts
+import ./reports
 
 // Only these write to the database, so a new route can't quietly go round a draft's lock.
 claim never uses Db.write except [
@@ -27,6 +29,7 @@ claim never uses Db.write except [
   buildings.rename_building,
   drafts.add_building,
   drafts.change,
+  reports.add,
   revisions.submit,
   revisions.review,
 ]
@@ -39,6 +42,7 @@ fn add_routes(edit router: http.Router<Bearer>) {
   copies.add_routes(edit router)
   revisions.add_routes(edit router)
   tables.add_routes(edit router)
+  installations.add_routes(edit router)
   router.health("/healthz", () => true)
 }
 

@@ -1,6 +1,7 @@
 // Helpers for tests that run the real server beside an empty database.
 import json
 import keys { FakeKeys }
+import sql
 import tasks
 import server/db { Schema }
 import server/scenarios { Reply, TestClient, as_user }
@@ -73,4 +74,17 @@ pub fn give_verdict(reviewer: TestClient, number: Int, verdict: Str) -> Reply {
 // and they never race.
 pub fn open_connections() {
   _ = tasks.map_index(8, _ => admin().get("/accounts").status())
+}
+
+// Sends a statement straight to the database, as another program could.
+pub fn is_saved(statement: sql.Statement) -> Bool {
+  with db.Pool = db.new_pool(), db.Db = test_db.of_scene() {
+    db.transaction(tx => tx.execute(statement)) catch _ { return false }
+  }
+
+  true
+}
+
+pub fn send_report(installer: TestClient, body: Str) -> Reply {
+  installer.post("/buildings/1/installations", body)
 }

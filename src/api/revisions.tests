@@ -1,9 +1,9 @@
 import keys
 import tasks
 import server/scenarios { TestClient }
-import server/test_db
 import /src/scenes {
-  building_with_a_car, give_verdict, hire, open_connections, submit_draft, test_keys, with_server,
+  building_with_a_car, give_verdict, hire, is_saved, open_connections, submit_draft, test_keys,
+  with_server,
 }
 
 with scenarios
@@ -112,14 +112,6 @@ test "the database refuses to renumber or move a revision, or to have two pendin
         """)
     }
   })
-}
-
-fn is_saved(statement: sql.Statement) -> Bool {
-  with db.Pool = db.new_pool(), db.Db = test_db.of_scene() {
-    db.transaction(tx => tx.execute(statement)) catch _ { return false }
-  }
-
-  true
 }
 
 test "whatever fails, a submission that's retried under its key is saved exactly once" {
