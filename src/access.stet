@@ -139,6 +139,10 @@ pub data Colleague is Row { id: Int, name: Text }
 
 pub fn colleagues(_: Planner) -> sql.Rows<Colleague> { "select id, name from {Accounts.rows()}" }
 
+pub fn installers(_: SignedIn<Bearer>) -> sql.Rows<Colleague> {
+  "select id, name from {Accounts.rows()} where role = 'installer'"
+}
+
 pub type Buildings {}
 Buildings is tables.Shared { name = "building" }
 
@@ -187,6 +191,8 @@ pub fn lock_reports(edit tx: Tx, _: Installer, building: Int) {
 
 pub type Installations {}
 Installations is tables.Shared { name = "installation" }
+
+pub fn installations() -> sql.Rows<Installations> { Installations.rows().read_only() }
 
 pub fn installations_to_add(_: Installer) -> sql.Writable<Installations, sql.Everyone> {
   Installations.rows()

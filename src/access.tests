@@ -13,7 +13,12 @@ import ./scenes {
 with scenarios
 with Keys, keys.KeyChecks = test_keys()
 
-const for_everyone: List<Text> = ["GET /buildings", "GET /buildings/:building/tables"]
+const for_everyone: List<Text> = [
+  "GET /buildings",
+  "GET /buildings/:building/tables",
+  "GET /buildings/:building/installations",
+]
+
 const for_reviewers: List<Text> = ["POST /buildings/:building/revisions/:number/review"]
 const for_installers: List<Text> = ["POST /buildings/:building/installations"]
 

@@ -1,15 +1,19 @@
 // Installers report which revision they've put in which controllers.
 import error
 import json { Json }
-import server/db { Tx }
-import server/http { Created }
+import sql { Row }
+import server/db { Page, Tx }
+import server/http { Created, SignedIn }
+import server/owned
 import server/verbs { Verbs }
 import /src/access { Bearer, Installer }
+import /src/model/ids { CarId }
 import /src/model/report { ReportedCar }
 import /src/reports
 
 pub fn add_routes(edit router: http.Router<Bearer>) {
   router.change("POST /buildings/:building/installations", report_visit)
+  router.query("GET /buildings/:building/installations", list_reports)
 }
 
 // The database would refuse a NUL too, but only after the refusals that have to follow a 400.
@@ -31,4 +35,41 @@ fn report_visit(
 
   number = reports.add(edit tx, installer, building, visit.revision, visit.cars, visit.note)
   Created(Numbered { number })
+}
+
+data Wanted is http.Query { car: CarId? = none }
+
+data Report is Json, Row {
+  number: Int,
+  revision: Int,
+  cars: json.AsText<List<ReportedCar>>,
+  note: Text,
+  installed_by: Text,
+  installed_at: Moment,
+}
+
+fn list_reports(
+  caller: SignedIn<Bearer>,
+  edit tx: Tx,
+  building: Int,
+  wanted: Wanted,
+  paging: owned.Wanted<100>,
+) -> Page<Report> {
+  _ = error.found(tx.one<Int>("select id from {access.buildings(caller)} where id = {building}"))
+  named = access.installed_cars().where("building_id = {building}")
+  var log = access.installations().where("building_id = {building}")
+  if wanted.car is some(car) {
+    log = log.where("number in (select number from {named} where car = {car})")
+  }
+
+  rows: sql.Rows<Report> = """
+    select number, revision, note, installed_at,
+      (select name from {access.installers(caller)} where id = installation.installer_id)
+        as installed_by,
+      to_json(array(
+        select json_build_object('car', car, 'from', held_before) from {named}
+        where number = installation.number order by position)) as cars
+    from {log}
+    """
+  tx.page<Report>(rows, "number desc", paging.page())
 }

@@ -1,8 +1,7 @@
 import keys
 import tasks
-import server/scenarios { TestClient }
+import server/scenarios { Reply, TestClient, wait }
 import server/test_db
-import /src/model/ids { CarId }
 import /src/scenes {
   building_with_a_car, car_a, give_verdict, hire, is_saved, open_connections, send_report,
   submit_draft, test_keys, with_server,
@@ -68,6 +67,40 @@ test "a report is refused by the first rule that applies, and then nothing is sa
     expect count_saved() == (1, 1)
     longest = `{"revision":2,"cars":[{"car":2}],"note":"` + "ä".repeat(2000) + `"}`
     expect send_report(ilkka, longest).body == `{"number":2}`
+  })
+}
+
+fn numbers(log: Reply) -> List<Int> {
+  List.filled_by(log.int_at("items.size"), at => log.int_at("items.{at}.number"))
+}
+
+test "the log has each report as it was sent, newest first, in pages and by car" {
+  with_server(() => {
+    (ilkka, iida, path) =
+      (ready_to_install(), hire("Iida", "installer"), "/buildings/1/installations")
+    expect ilkka.get(path).body == `{"items":[]}`
+    expect ilkka.get("/buildings/2/installations").status() == 404
+
+    _ = send_report(ilkka, first_visit)
+    _ = send_report(ilkka, `{"revision":2,"cars":[{"car":2,"from":1}]}`)
+    wait(1m)
+    _ = send_report(iida, `{"revision":2,"cars":[{"car":1,"from":1}],"note":"Yöllä"}`)
+
+    log = ilkka.get(path)
+    expect numbers(log) == [3, 2, 1]
+    time = log.text_at("items.0.installed_at")
+    expect time.starts_with("2027-03-01T09:01:")
+    expect log.json_at("items.0").replace(time, "then")
+      == `{"number":3,"revision":2,"cars":[{"car":1,"from":1}],"note":"Yöllä",`
+        + `"installed_by":"Iida","installed_at":"then"}`
+    expect log.json_at("items.2.cars") == `[{"car":2},{"car":1}]`
+    expect log.text_at("items.2.note") == "" and log.text_at("items.2.installed_by") == "Ilkka"
+
+    expect numbers(ilkka.get("{path}?car=2")) == [2, 1]
+    expect numbers(ilkka.get("{path}?car=3")) == []
+    newest = ilkka.get("{path}?car=1&limit=1")
+    rest = ilkka.get("{path}?car=1&limit=1&after={newest.text_at("next")}")
+    expect numbers(newest) == [3] and numbers(rest) == [1] and not rest.contains("next")
   })
 }
 
