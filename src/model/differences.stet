@@ -136,7 +136,15 @@ pub fn sheet_for(before: Plan, after: Plan, car: CarId) -> Sheet? {
   claim if result is some(sheet) { sheet.car == car and sheet.table == table_of(after, car) }
   claim if result is some(sheet) { sheet.describes(table_of(before, car), table_of(after, car)) }
 
-  (was, now) = (table_of(before, car), table_of(after, car))
+  sheet_between(table_of(before, car), table_of(after, car), car)
+}
+
+pub fn sheet_between(was: Table?, take now: Table?, car: CarId) -> Sheet? {
+  proved require if was is some(made) { made.lists_each_once() }
+  proved require if now is some(made) { made.lists_each_once() }
+  claim (result is none) == (was is none and now is none)
+  claim if result is some(sheet) { sheet.car == car and sheet.describes(was, now) }
+
   status: CarStatus = match (was, now) {
     (none, none) => return none
     (none, some(_)) => :added

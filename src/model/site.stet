@@ -1,0 +1,111 @@
+// The work that's left in a building: what its controllers hold, against what they should.
+import ./car { Landing }
+import ./controller { Table, table_of }
+import ./differences { Sheet, sheet_between }
+import ./ids { CarId }
+import ./plan { Plan }
+
+// What's in a controller that isn't empty.
+pub type Installed { pub readonly revision: Int, pub readonly table: Table }
+  claim @table.lists_each_once()
+
+// `plan` is that of `revision`. Returns none if it has no such car.
+pub fn Installed.of(revision: Int, plan: Plan, car: CarId) -> Installed? {
+  claim result?.table == table_of(plan, car)
+  claim if result is some(installed) { installed.revision == revision }
+
+  Installed { revision, table: try table_of(plan, car) }
+}
+
+// `latest` is the plan of the latest approved revision.
+pub data Site { latest: Plan, controllers: Map<CarId, Installed> }
+
+pub data Job { sheet: Sheet, installed: Int?, urgent: Bool }
+pub data Counts { cars_due: Int, cars_urgent: Int }
+
+pub spec fn Site.lists(self, car: CarId) -> Bool { @latest.cars.has(car) or @controllers.has(car) }
+
+pub spec fn Site.calls_for(self, job: Job) -> Bool {
+  car = job.sheet.car
+  job.sheet.describes(@controllers.get(car)?.table, table_of(@latest, car))
+    and job.installed == @controllers.get(car)?.revision
+    and job.urgent == @is_urgent(car)
+}
+
+pub fn Site.jobs(self) -> List<Job> {
+  claim every car: CarId {
+    @lists(car) == any job in result { job.sheet.car == car }
+  }
+
+  claim every at in 1..result.size { Int(result[at - 1].sheet.car) < Int(result[at].sheet.car) }
+  claim every job in result { @calls_for(job) }
+
+  @cars().map(car => @job(car) else panic("the car has a table, in the plan or in its controller"))
+}
+
+pub fn Site.job(self, car: CarId) -> Job? {
+  claim (result is not none) == @lists(car)
+  claim if result is some(job) { job.sheet.car == car and @calls_for(job) }
+  claim @is_due(car) == (result is some(job) and job.sheet.status != :unchanged)
+
+  held = @controllers.get(car)
+  Job {
+    sheet: try sheet_between(held?.table, table_of(@latest, car), car),
+    installed: held?.revision,
+    urgent: @is_urgent(car),
+  }
+}
+
+// This doesn't go through `jobs`, which spends most of its time on the differences.
+pub fn Site.counts(self) -> Counts {
+  claim result.cars_due == @cars().count(car => @is_due(car))
+  claim result.cars_urgent == @cars().count(car => @is_urgent(car))
+
+  // A building never looks finished while a controller has the wrong table, or a car is urgent.
+  claim if result.cars_due == 0 {
+    every car: CarId { not @is_due(car) and not @is_urgent(car) }
+  }
+
+  cars = @cars()
+  Counts {
+    cars_due: cars.count(car => @is_due(car)),
+    cars_urgent: cars.count(car => @is_urgent(car)),
+  }
+}
+
+fn Site.cars(self) -> List<CarId> {
+  claim every car: CarId { result.has(car) == @lists(car) }
+  claim every at in 1..result.size { Int(result[at - 1]) < Int(result[at]) }
+
+  removed = @controllers.keys().filter(car => not @latest.cars.has(car))
+  (@latest.cars.keys() + removed).sorted_by(car => Int(car))
+}
+
+fn Site.is_due(self, car: CarId) -> Bool { @controllers.get(car)?.table != table_of(@latest, car) }
+
+fn Site.is_urgent(self, car: CarId) -> Bool {
+  // A car is urgent just when an emergency would send it to a door that its new table lacks.
+  claim if @controllers.get(car) is some(held) and table_of(@latest, car) is some(now) {
+    sent_to = held.table.emergency_return
+    result == not any stop in now.stops {
+      stop.floor == sent_to.floor and if sent_to.side == :front { stop.front } else { stop.rear }
+    }
+  }
+
+  claim if @controllers.get(car) is some(held) and not @latest.cars.has(car) {
+    result == every floor in @latest.floors.all { floor.id != held.table.emergency_return.floor }
+  }
+
+  claim if result { @controllers.has(car) and @is_due(car) }
+
+  held = @controllers.get(car) else return false
+  landing = Landing {
+    floor: held.table.emergency_return.floor,
+    side: held.table.emergency_return.side,
+  }
+
+  match @latest.cars.get(car) {
+    some(now) => not now.landings.has(landing)
+    none => not @latest.floors.has(landing.floor)
+  }
+}
