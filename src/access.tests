@@ -17,6 +17,7 @@ const for_everyone: List<Text> = [
   "GET /buildings",
   "GET /buildings/:building/tables",
   "GET /buildings/:building/installations",
+  "GET /buildings/:building/work",
 ]
 
 const for_reviewers: List<Text> = ["POST /buildings/:building/revisions/:number/review"]
@@ -117,6 +118,7 @@ test "no reply to an installer depends on work that isn't approved" {
 
     worlds.also_get(List.filled_by(6, since => "/buildings/1/tables?since={since}"))
     worlds.also_get(["/buildings/1/tables?car=2", "/buildings/2/tables"])
+    worlds.also_get(["/buildings/1/work?car=2", "/buildings/2/work"])
   }, except: refused_writes)
 }
 

@@ -17,6 +17,7 @@ import ./api/floors
 import ./api/installations
 import ./api/revisions
 import ./api/tables
+import ./api/work
 import ./database
 import ./drafts
 import ./reports
@@ -43,6 +44,7 @@ fn add_routes(edit router: http.Router<Bearer>) {
   revisions.add_routes(edit router)
   tables.add_routes(edit router)
   installations.add_routes(edit router)
+  work.add_routes(edit router)
   router.health("/healthz", () => true)
 }
 

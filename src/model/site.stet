@@ -1,4 +1,5 @@
 // The work that's left in a building: what its controllers hold, against what they should.
+import format { Flat }
 import ./car { Landing }
 import ./controller { Table, table_of }
 import ./differences { Sheet, sheet_between }
@@ -17,27 +18,30 @@ pub fn Installed.of(revision: Int, plan: Plan, car: CarId) -> Installed? {
   Installed { revision, table: try table_of(plan, car) }
 }
 
-// `latest` is the plan of the latest approved revision.
-pub data Site { latest: Plan, controllers: Map<CarId, Installed> }
+// `revision` is the latest that was approved, and `latest` is its plan.
+pub data Site { revision: Int, latest: Plan, controllers: Map<CarId, Installed> }
 
-pub data Job { sheet: Sheet, installed: Int?, urgent: Bool }
+pub data Job { sheet: Flat<Sheet>, installed: Int?, urgent: Bool }
 pub data Counts { cars_due: Int, cars_urgent: Int }
 
 pub spec fn Site.lists(self, car: CarId) -> Bool { @latest.cars.has(car) or @controllers.has(car) }
 
 pub spec fn Site.calls_for(self, job: Job) -> Bool {
-  car = job.sheet.car
-  job.sheet.describes(@controllers.get(car)?.table, table_of(@latest, car))
+  car = job.sheet.value.car
+  job.sheet.value.describes(@controllers.get(car)?.table, table_of(@latest, car))
     and job.installed == @controllers.get(car)?.revision
     and job.urgent == @is_urgent(car)
 }
 
 pub fn Site.jobs(self) -> List<Job> {
   claim every car: CarId {
-    @lists(car) == any job in result { job.sheet.car == car }
+    @lists(car) == any job in result { job.sheet.value.car == car }
   }
 
-  claim every at in 1..result.size { Int(result[at - 1].sheet.car) < Int(result[at].sheet.car) }
+  claim every at in 1..result.size {
+    Int(result[at - 1].sheet.value.car) < Int(result[at].sheet.value.car)
+  }
+
   claim every job in result { @calls_for(job) }
 
   @cars().map(car => @job(car) else panic("the car has a table, in the plan or in its controller"))
@@ -45,12 +49,12 @@ pub fn Site.jobs(self) -> List<Job> {
 
 pub fn Site.job(self, car: CarId) -> Job? {
   claim (result is not none) == @lists(car)
-  claim if result is some(job) { job.sheet.car == car and @calls_for(job) }
-  claim @is_due(car) == (result is some(job) and job.sheet.status != :unchanged)
+  claim if result is some(job) { job.sheet.value.car == car and @calls_for(job) }
+  claim @is_due(car) == (result is some(job) and job.sheet.value.status != :unchanged)
 
   held = @controllers.get(car)
   Job {
-    sheet: try sheet_between(held?.table, table_of(@latest, car), car),
+    sheet: Flat(try sheet_between(held?.table, table_of(@latest, car), car)),
     installed: held?.revision,
     urgent: @is_urgent(car),
   }

@@ -5,6 +5,7 @@ import ./samples { express, front, local, mezzanine, office, rear }
 // These cars hold the office's plan, in which each returns to the front of floor 2.
 fn site_with(installed: [CarId], latest: Plan) -> Site {
   Site {
+    revision: 2,
     latest,
     controllers: Map.of(
       installed,
@@ -14,14 +15,17 @@ fn site_with(installed: [CarId], latest: Plan) -> Site {
 }
 
 fn urgent_cars(latest: Plan) -> List<CarId> {
-  site_with([local, express], latest).jobs().filter(job => job.urgent).map(job => job.sheet.car)
+  site_with([local, express], latest)
+    .jobs()
+    .filter(job => job.urgent)
+    .map(job => job.sheet.value.car)
 }
 
 test "each car is compared with what its own controller holds" {
   var plan = office()
   _ = plan.insert_floor(mezzanine())
   site = site_with([local], plan)
-  expect site.jobs().map(job => (job.sheet.status, job.installed))
+  expect site.jobs().map(job => (job.sheet.value.status, job.installed))
     == [(:changed, 1), (:added, none)]
   expect site.counts() == Counts { cars_due: 2, cars_urgent: 0 }
   expect site_with([local, express], plan).counts().cars_due == 1
@@ -30,7 +34,7 @@ test "each car is compared with what its own controller holds" {
 test "a removed car is listed, in order of id, until its controller is empty" {
   var plan = office()
   plan.remove_car(local)
-  expect site_with([express, local], plan).jobs().map(job => job.sheet.status)
+  expect site_with([express, local], plan).jobs().map(job => job.sheet.value.status)
     == [:removed, :unchanged]
   expect site_with([express], plan).job(local) is none
   expect site_with([], Plan()).counts() == Counts { cars_due: 0, cars_urgent: 0 }

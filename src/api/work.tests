@@ -1,0 +1,44 @@
+import keys
+import server/scenarios
+import /src/scenes {
+  building_with_a_car, car_a, give_verdict, hire, send_report, submit_draft, test_keys, with_server,
+}
+
+with scenarios
+with Keys, keys.KeyChecks = test_keys()
+
+const path: Str = "/buildings/1/work"
+
+test "each car's work is what the tables show since the revision that it holds" {
+  with_server(() => {
+    aino = building_with_a_car()
+    (riitta, ilkka) = (hire("Riitta", "reviewer"), hire("Ilkka", "installer"))
+    for name in [`"B"`, `"C"`, `"D"`] {
+      _ = aino.post("/buildings/1/cars", car_a.replace(`"A"`, name))
+    }
+
+    for floor in [1, 2, 3, 1] {
+      _ = give_verdict(riitta, submit_draft(aino), "approve")
+      label = aino.get("/buildings/1/draft").text_at("floors.{floor - 1}.label")
+      update = json.object().put("id", floor).put("label", "{label}+").finish()
+      expect aino.patch("/buildings/1/floors", `{"floors":[` + update + `]}`).status() == 200
+    }
+
+    _ = send_report(ilkka, `{"revision":1,"cars":[{"car":4},{"car":2}]}`)
+    _ = send_report(ilkka, `{"revision":3,"cars":[{"car":1}]}`)
+    _ = send_report(ilkka, `{"revision":2,"cars":[{"car":3}]}`)
+
+    work = ilkka.get(path)
+    expect work.int_at("revision") == 4 and work.int_at("cars.size") == 4
+    for at, held in [3, 1, 2, 1] {
+      sheet = ilkka.get("/buildings/1/tables?car={at + 1}&since={held}").json_at("cars.0")
+      expect work.json_at("cars.{at}")
+        == sheet.trim_suffix("}") + ",\"installed\":{held},\"urgent\":false}"
+      expect work.int_at("cars.{at}.differences.stops.size") == 4 - held
+      expect ilkka.get("{path}?car={at + 1}").json_at("cars") == "[{work.json_at("cars.{at}")}]"
+    }
+
+    expect ilkka.get("{path}?car=5").status() == 404
+    expect ilkka.get("/buildings/2/work").text_at("code") == "nothing_approved"
+  })
+}
