@@ -18,6 +18,7 @@ const for_everyone: List<Text> = [
   "GET /buildings/:building/tables",
   "GET /buildings/:building/installations",
   "GET /buildings/:building/work",
+  "GET /work",
 ]
 
 const for_reviewers: List<Text> = ["POST /buildings/:building/revisions/:number/review"]

@@ -1,5 +1,5 @@
 import keys
-import server/scenarios
+import server/scenarios { Reply }
 import /src/scenes {
   building_with_a_car, car_a, give_verdict, hire, send_report, submit_draft, test_keys, with_server,
 }
@@ -40,5 +40,41 @@ test "each car's work is what the tables show since the revision that it holds" 
 
     expect ilkka.get("{path}?car=5").status() == 404
     expect ilkka.get("/buildings/2/work").text_at("code") == "nothing_approved"
+  })
+}
+
+fn ids(page: Reply) -> List<Int> {
+  List.filled_by(page.int_at("items.size"), at => page.int_at("items.{at}.id"))
+}
+
+test "all work comes in full pages, however the buildings that are due are spread" {
+  with_server(() => {
+    aino = building_with_a_car()
+    (riitta, ilkka) = (hire("Riitta", "reviewer"), hire("Ilkka", "installer"))
+    for _ in 2..=10 { _ = aino.post("/buildings/1/copies", `{"name":"Twin"}`) }
+    expect aino.delete("/buildings/5/cars/1").status() == 200
+    for id in 1..=10 {
+      _ = aino.post("/buildings/{id}/revisions", `{}`)
+      if id != 4 {
+        _ = riitta.post("/buildings/{id}/revisions/1/review", `{"verdict":"approve"}`)
+      }
+    }
+
+    for id in [1, 3, 7, 10] {
+      _ = ilkka.post("/buildings/{id}/installations", `{"revision":1,"cars":[{"car":1}]}`)
+    }
+
+    due = [2, 6, 8, 9]
+    for limit in 1..=5 {
+      var after = ""
+      for expected in due.chunks(limit) {
+        page = ilkka.get("/work?limit={limit}&after={after}")
+        expect ids(page) == expected
+        expect page.contains("next") == not expected.has(9)
+        if page.contains("next") { after = page.text_at("next") }
+      }
+    }
+
+    expect ilkka.get("/work?after=nonsense").status() == 400
   })
 }
