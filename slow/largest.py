@@ -22,7 +22,11 @@ def build_tower(engineer):
         body = {"label": longest_label(floor), "height_mm": floor * 4000}
         call(engineer, "POST", "/buildings/1/floors", body, 201 if floor <= FLOORS else 409)
 
-    landings = [{"floor": floor, "side": side} for floor in range(1, FLOORS + 1) for side in SIDES]
+    add_cars(engineer, range(1, FLOORS + 1))
+
+
+def add_cars(engineer, floors):
+    landings = [{"floor": floor, "side": side} for floor in floors for side in SIDES]
     for car in range(1, CARS + 2):
         body = {
             "name": str(car).rjust(100, "ä"),
@@ -77,6 +81,36 @@ def check_tables(installer):
             assert reached["height_mm"] == (button["number"] + 1) // 2 * 4000
 
 
+def report(installer, revision, held):
+    cars = [{"car": car, "from": was} if was else {"car": car} for car, was in held.items()]
+    body = {"revision": revision, "cars": cars, "note": "𐍈" * 2000}
+    call(installer, "POST", "/buildings/1/installations", body, 201)
+    assert call(installer, "GET", "/buildings/1/installations?car=1")["items"][0]["cars"] == cars
+
+
+def check_work(installer):
+    strangers = [{"car": car} for car in range(1, 65_000)]
+    call(installer, "POST", "/buildings/1/installations", {"revision": 1, "cars": strangers}, 404)
+    for was in [None] + [1] * 100:
+        report(installer, 1, dict.fromkeys(range(1, CARS + 1), was))
+    sheets = call(installer, "GET", "/buildings/1/tables")["cars"]
+    work = call(installer, "GET", "/buildings/1/work")["cars"]
+    assert work == [{**sheet, "installed": 1, "urgent": False} for sheet in sheets]
+
+
+def replace_every_car(engineer, reviewer, installer):
+    """Removed cars don't count toward the limit, so the work and a report can have more than it."""
+    old, new = range(1, CARS + 1), range(CARS + 1, 2 * CARS + 1)
+    for car in old:
+        call(engineer, "DELETE", f"/buildings/1/cars/{car}")
+    add_cars(engineer, range(3, FLOORS + 2))
+    approve(engineer, reviewer)
+    work = call(installer, "GET", "/buildings/1/work")["cars"]
+    assert [job["status"] for job in work] == ["removed"] * CARS + ["added"] * CARS
+    report(installer, 3, dict.fromkeys(old, 1) | dict.fromkeys(new))
+    assert call(installer, "GET", "/work") == {"items": []}
+
+
 def main():
     with running_server():
         engineer, reviewer, installer = hire("engineer"), hire("reviewer"), hire("installer")
@@ -86,9 +120,12 @@ def main():
         edit_one_car(engineer)
         approve(engineer, reviewer)
         check_tables(installer)
+        check_work(installer)
+        replace_every_car(engineer, reviewer, installer)
 
     for route, (seconds, size) in slowest.items():
         print(f"{seconds:5.2f} s {size:>11,} bytes  {route}")
 
 
-main()
+if __name__ == "__main__":
+    main()
