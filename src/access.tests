@@ -232,11 +232,18 @@ fn set_up_team(name: Str) -> Customer {
   expect engineer.post("{path}/revisions", `{"note":"Not approved yet"}`).status() == 201
   expect installer.get("{path}/tables?since=1").status() == 200
   for visit in [
-    `{"revision":1,"cars":[{"car":1},{"car":2}],"note":"First visit"}`,
+    `{"revision":1,"cars":[{"car":1}],"note":"Car 2 is still due"}`,
     `{"revision":1,"cars":[{"car":1,"from":1}]}`,
   ] {
     expect installer.post("{path}/installations", visit).status() == 201
   }
+
+  // With the copied tower due too, the work has a second page.
+  twin = "/buildings/{id + 1}/revisions"
+  expect engineer.post(twin, `{}`).status() == 201
+  expect reviewer.post("{twin}/1/review", `{"verdict":"approve"}`).status() == 200
+  expect installer.get("/work?after={installer.get("/work?limit=1").text_at("next")}").status()
+    == 200
 
   Customer {
     people: [engineer, reviewer, installer],

@@ -5,6 +5,7 @@ import keys
 import server/scenarios { Reply, TestClient }
 import ./model/ids { CarId }
 import ./model/plan { Door, NewFloor }
+import ./model/report { ReportedCar }
 import ./scenes { building_with_a_car, hire, test_keys, with_server }
 
 with scenarios
@@ -22,14 +23,26 @@ type Action =
   | reject(Number)
   | copy_draft
   | copy_revision(Number)
+  | install(Number, Number?)
 
 // A plan is modeled by its floors' labels. The one car stops at them all.
 data ModelRevision { labels: List<Text>, status: Text }
-data ModelBuilding { name: Text, labels: List<Text>, revisions: List<ModelRevision> = [] }
+
+// `installed` has each report's revision, so the controller holds the last of them.
+data ModelBuilding {
+  name: Text,
+  labels: List<Text>,
+  revisions: List<ModelRevision> = [],
+  installed: List<Int> = [],
+}
 
 // Returns the latest approved revision whose number is below `limit`.
 fn ModelBuilding.approved_before(self, limit: Int) -> Int? {
   (try @revisions[..limit - 1].find_last_where(revision => revision.status == "approved")) + 1
+}
+
+fn ModelBuilding.labels_held(self) -> List<Text> {
+  @revisions[(@installed.last() else return []) - 1].labels
 }
 
 data Team {
@@ -74,6 +87,13 @@ fn Team.send(self, id: BuildingId, action: Action, word: Str) -> Reply {
     :copy_draft => @engineer.post("{path}/copies", named.finish())
     :copy_revision(number) =>
       @engineer.post("{path}/copies", named.put("revision", number).finish())
+    :install(number, from) => {
+      cars: List<ReportedCar> = [ReportedCar { car: CarId(1), from }]
+      @installer.post(
+        "{path}/installations",
+        json.object().put("revision", number).put("cars", cars).finish(),
+      )
+    }
   }
 }
 
@@ -114,6 +134,12 @@ fn Team.follow(edit self, id: BuildingId, action: Action, word: Str) -> Int {
       @buildings.push(tower)
       201
     }
+    :install(number, from) => {
+      if building.revisions.get(number - 1)?.status != "approved" { return 404 }
+      if from != building.installed.last() { return 409 }
+      building.installed.push(number)
+      201
+    }
   }
 }
 
@@ -130,6 +156,19 @@ fn Team.expect_agreement(self) {
   names = column(@installer.get("/buildings"), "items", "name")
   expect names == @buildings.map(building => building.name)
   for at, building in @buildings { @expect_building("/buildings/{at + 1}", building) }
+  @expect_all_work()
+}
+
+fn Team.expect_all_work(self) {
+  var due = List<Text>()
+  for at, building in @buildings {
+    latest = building.approved_before(building.revisions.size + 1) else continue
+    if building.labels_held() == building.revisions[latest - 1].labels { continue }
+    item = json.object().put("id", at + 1).put("name", building.name).put("revision", latest)
+    due.push(item.put("cars_due", 1).put("cars_urgent", 0).finish())
+  }
+
+  expect @installer.get("/work").json_at("items") == "[{due.join(",")}]"
 }
 
 fn Team.expect_building(self, path: Str, building: ModelBuilding) {
@@ -147,11 +186,27 @@ fn Team.expect_building(self, path: Str, building: ModelBuilding) {
     expect_tables(proposed, building, number, building.approved_before(number))
   }
 
+  log = json.parse(@installer.get("{path}/installations").body)
+  expect log.at("items").items().map(item => item.at("revision").int())
+    == building.installed.reversed()
+
   if latest is some(number) {
     @expect_issued("{path}/tables", building, number)
+    expect_work(@installer.get("{path}/work"), building, number)
   } else {
     expect @installer.get("{path}/tables").text_at("code") == "nothing_approved"
+    expect @installer.get("{path}/work").text_at("code") == "nothing_approved"
   }
+}
+
+fn expect_work(reply: Reply, building: ModelBuilding, latest: Int) {
+  expect reply.int_at("revision") == latest
+  expect json.parse(reply.json_at("cars.0")).at("installed").opt_int() == building.installed.last()
+
+  labels = building.revisions[latest - 1].labels
+  expect column(reply, "cars.0.table.stops", "label") == labels
+  expect column(reply, "cars.0.differences.stops", "after.label")
+    == labels[building.labels_held().size..]
 }
 
 fn Team.expect_issued(self, path: Str, building: ModelBuilding, number: Int) {
@@ -179,8 +234,8 @@ fn expect_tables(reply: Reply, building: ModelBuilding, number: Int?, baseline: 
 
 // ## Tests
 
-// Buildings 1 to 3 each have an approved revision, a pending one and a later draft. No two of those
-// nine plans are alike.
+// Buildings 1 to 3 each have an approved revision that's installed, a pending one and a later
+// draft. No two of those nine plans are alike.
 fn busy_team() -> Team {
   var team = Team()
   for _ in 0..2 { team.act(1, :copy_draft) }
@@ -188,6 +243,7 @@ fn busy_team() -> Team {
     :add_top_floor,
     :submit,
     :approve(1),
+    :install(1, none),
     :add_top_floor,
     :submit,
     :add_top_floor,
@@ -211,6 +267,8 @@ test "work on one building leaves those with lower and higher ids alone" {
       :add_top_floor,
       :submit,
       :approve(4),
+      :install(4, 1),
+      :install(1, 4),
       :copy_revision(2),
       :copy_draft,
     ]

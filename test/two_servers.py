@@ -1,10 +1,10 @@
 #!/usr/bin/env python3
-"""Two copies of the built server insert floors into one building at once."""
+"""Two copies of the built server insert floors into one building at once, and then take reports."""
 from concurrent.futures import ThreadPoolExecutor
 
 from support.service import PORT, call, hire, running_server
 
-MEZZANINES, ROOF_MM = 60, 100_000
+MEZZANINES, ROOF_MM, VISITS = 60, 100_000, 60
 
 
 def add_building(engineer):
@@ -27,6 +27,12 @@ def insert_mezzanine(engineer, n):
     call(engineer, "POST", "/buildings/1/floors", floor, 201, port=PORT + n % 2)
 
 
+def report_visit(installer, n):
+    visit = {"revision": 1, "cars": [{"car": 1, "from": 1}], "note": str(n)}
+    reply = call(installer, "POST", "/buildings/1/installations", visit, 201, port=PORT + n % 2)
+    return reply["number"], str(n)
+
+
 def main():
     with running_server(), running_server(PORT + 1):
         engineer, reviewer, installer = hire("engineer"), hire("reviewer"), hire("installer")
@@ -37,9 +43,18 @@ def main():
         call(engineer, "POST", "/buildings/1/revisions", {}, 201)
         call(reviewer, "POST", "/buildings/1/revisions/1/review", {"verdict": "approve"})
 
+        first = {"revision": 1, "cars": [{"car": 1}]}
+        call(installer, "POST", "/buildings/1/installations", first, 201)
+        rivals = [hire("installer") for _ in range(VISITS)]
+        with ThreadPoolExecutor(12) as pool:
+            accepted = [(1, "")] + sorted(pool.map(report_visit, rivals, range(VISITS)))
+
     with running_server():
         table = call(installer, "GET", "/buildings/1/tables")["cars"][0]["table"]
+        log = call(installer, "GET", "/buildings/1/installations")["items"]
 
+    assert [number for number, _ in accepted] == list(range(1, VISITS + 2))
+    assert [(report["number"], report["note"]) for report in reversed(log)] == accepted
     heights = [n * 1000 for n in range(MEZZANINES + 1)] + [ROOF_MM]
     assert [stop["height_mm"] for stop in table["stops"]] == heights
     assert table["buttons"][0]["destination"]["stop"] == len(heights)

@@ -1,5 +1,6 @@
 // What an installer's report does to the record of what each controller holds.
 import error
+import json { Json }
 import ./ids { CarId }
 import ./plan { Plan }
 
@@ -8,6 +9,7 @@ pub type Holdings = Map<CarId, Int>
 
 // `from` is the revision that the installer found in the controller, unless it was empty.
 pub data ReportedCar { car: CarId, from: Int? = none }
+pub ReportedCar is Json
 
 // What a report does to one controller. None means that it's empty.
 pub data Transition { car: CarId, before: Int?, after: Int? }
