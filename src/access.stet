@@ -206,3 +206,9 @@ pub fn installed_cars() -> sql.Rows<InstalledCars> { InstalledCars.rows().read_o
 pub fn installed_cars_to_add(_: Installer) -> sql.Writable<InstalledCars, sql.Everyone> {
   InstalledCars.rows()
 }
+
+pub type Tallies {}
+Tallies is tables.Shared { name = "tally" }
+
+pub fn tallies() -> sql.Rows<Tallies> { Tallies.rows().read_only() }
+pub fn tallies_to_save(_: Installer) -> sql.Writable<Tallies, sql.Everyone> { Tallies.rows() }

@@ -121,5 +121,19 @@ pub Migrations is db.Schema {
     db_rules.on_delete("installation_is_kept", "installation", "false"),
     db_rules.on_update("installed_car_is_final", "installed_car", "false"),
     db_rules.on_delete("installed_car_is_kept", "installed_car", "false"),
+
+    // The work that a building's last report left, when `revision` was the latest approved. It's
+    // ignored once there's a later one, so an approval needn't touch it, or wait for a report.
+    db.step(
+      "create_tally",
+      """
+        create table tally (
+          building_id bigint primary key,
+          revision bigint not null,
+          cars_due bigint not null,
+          cars_urgent bigint not null,
+          foreign key (building_id, revision) references revision)
+        """,
+    ),
   ]
 }

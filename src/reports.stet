@@ -7,10 +7,11 @@ import ./access { Installer }
 import ./history
 import ./model/ids { CarId }
 import ./model/report { Holdings, ReportedCar, transitions }
+import ./model/site { Installed, Site }
 
 data Holding is Row { car: CarId, revision: Int }
 
-pub fn holdings(edit tx: Tx, building: Int) -> Holdings {
+fn load_holdings(edit tx: Tx, building: Int) -> Holdings {
   rows = tx.all<Holding>("""
     select car, held_after as revision
     from (
@@ -20,6 +21,32 @@ pub fn holdings(edit tx: Tx, building: Int) -> Holdings {
     where held_after is not null
     """)
   Map.of(rows, held => (held.car, held.revision))
+}
+
+pub fn load_site(edit tx: Tx, building: Int) -> Site {
+  approved = access.approved_revisions()
+  latest = history.latest(edit tx, approved, building)
+    else fail error.new(404, "Building {building} has no approved revision.", "nothing_approved")
+
+  holdings = load_holdings(edit tx, building)
+  var behind = copy holdings
+  behind.retain((_, number) => number != latest.number)
+  older = history.excerpts(edit tx, approved, building, behind)
+
+  var controllers = Map<CarId, Installed>()
+  for car, number in holdings {
+    held = if number == latest.number {
+      latest
+    } else {
+      older.first_where(revision => revision.number == number)
+        else panic("a controller holds an approved revision")
+    }
+
+    controllers[car] = Installed.of(number, held.plan.value, car)
+      else panic("a controller holds a revision that has its car")
+  }
+
+  Site { revision: latest.number, latest: latest.plan.value, controllers }
 }
 
 data InstalledCar is Row {
@@ -44,7 +71,7 @@ pub fn add(
     else fail error.new(404, "The building has no such approved revision.", "not_approved")
 
   access.lock_reports(edit tx, installer, building)
-  held = holdings(edit tx, building)
+  held = load_holdings(edit tx, building)
   made = transitions(held, revision, approved.plan.value, cars) catch refusal {
     fail refusal.error()
   }
@@ -68,5 +95,18 @@ pub fn add(
   })
 
   _ = tx.insert_all(access.installed_cars_to_add(installer), rows)
+  save_tally(edit tx, installer, building)
   number
+}
+
+// This spares `GET /work` from reading the building's plans until another revision is approved.
+fn save_tally(edit tx: Tx, installer: Installer, building: Int) {
+  site = load_site(edit tx, building)
+  counts = site.counts()
+  tx.execute("""
+    insert into {access.tallies_to_save(installer)} (building_id, revision, cars_due, cars_urgent)
+    values ({building}, {site.revision}, {counts.cars_due}, {counts.cars_urgent})
+    on conflict (building_id) do update
+    set revision = excluded.revision, cars_due = excluded.cars_due, cars_urgent = excluded.cars_urgent
+    """)
 }

@@ -1,14 +1,14 @@
 // The work that's left for installers.
 import error
 import json { Json }
+import sql { Row }
 import server/db { Page, Tx }
 import server/http { SignedIn }
 import server/owned
 import server/verbs { Verbs }
-import /src/access { Bearer, Building }
-import /src/history
+import /src/access { Bearer }
 import /src/model/ids { CarId }
-import /src/model/site { Counts, Installed, Job, Site }
+import /src/model/site { Counts, Job }
 import /src/reports
 
 pub fn add_routes(edit router: http.Router<Bearer>) {
@@ -21,7 +21,7 @@ data Work is Json { revision: Int, cars: List<Job> }
 
 fn show_work(_: SignedIn<Bearer>, edit tx: Tx, building: Int, wanted: Wanted) -> Work {
   claim if succeeds {
-    last load_site returned found
+    last reports.load_site returned found
       and result.revision == found.revision
       and (every job in result.cars { found.calls_for(job) })
       and every car: CarId {
@@ -30,7 +30,7 @@ fn show_work(_: SignedIn<Bearer>, edit tx: Tx, building: Int, wanted: Wanted) ->
       }
   }
 
-  site = load_site(edit tx, building)
+  site = reports.load_site(edit tx, building)
   cars: List<Job> = match wanted.car {
     some(car) => [error.found(site.job(car))]
     none => site.jobs()
@@ -39,24 +39,26 @@ fn show_work(_: SignedIn<Bearer>, edit tx: Tx, building: Int, wanted: Wanted) ->
   Work { revision: site.revision, cars }
 }
 
+// It has counts if they were taken against `revision`, which is its latest approved one.
+data Candidate is Row { id: Int, name: Text, revision: Int, cars_due: Int?, cars_urgent: Int? }
+
 data DueBuilding is Json { id: Int, name: Text, revision: Int, cars_due: Int, cars_urgent: Int }
 
-// SQL can't tell which buildings are due, so this reads them one at a time, which also bounds its
-// memory. It goes on past a full page to the next that's due, so the last page has no `next`.
+// A candidate may turn out not to be due, so this takes them one at a time. It goes on past a full
+// page to the next that's due, so that the last page has no `next`.
 fn list_work(
   caller: SignedIn<Bearer>,
   edit tx: Tx,
   paging: owned.Wanted<100>,
 ) -> Page<DueBuilding> {
-  approved =
-    access.buildings(caller).where("id in (select building_id from {access.approved_revisions()})")
   wanted = paging.page()
   var items = List<DueBuilding>(), after = wanted.after
   loop {
-    one = tx.page<Building>(approved, "id", db.PageRequest { after, limit: 1 })
-    if due_in(edit tx, one.items.first() else break) is some(due) {
+    one = tx.page<Candidate>(candidates(caller), "id", db.PageRequest { after, limit: 1 })
+    building = with_counts(edit tx, one.items.first() else break)
+    if building.cars_due > 0 {
       if items.size == wanted.limit { return Page { items, next: after } }
-      items.push(due)
+      items.push(building)
     }
 
     after = one.next else break
@@ -65,50 +67,31 @@ fn list_work(
   Page { items, next: none }
 }
 
-fn due_in(edit tx: Tx, building: Building) -> DueBuilding? {
-  claim if succeeds {
-    last load_site returned found and match result {
-      none => found.counts().cars_due == 0
-      some(due) => due.cars_due > 0
-        and due.revision == found.revision
-        and found.counts() == Counts { cars_due: due.cars_due, cars_urgent: due.cars_urgent }
-    }
+// Returns the buildings with an approved revision, apart from those known to have no car due.
+fn candidates(caller: SignedIn<Bearer>) -> sql.Rows<Candidate> {
+  """
+    select id, name, latest.number as revision, cars_due, cars_urgent
+    from {access.buildings(caller)} listed
+    cross join lateral (
+      select number from {access.approved_revisions()}
+      where building_id = listed.id order by number desc limit 1
+    ) latest
+    left join {access.tallies()} on tally.building_id = listed.id and tally.revision = latest.number
+    where cars_due is distinct from 0
+    """
+}
+
+fn with_counts(edit tx: Tx, building: Candidate) -> DueBuilding {
+  Counts { cars_due, cars_urgent } = match (building.cars_due, building.cars_urgent) {
+    (some(due), some(urgent)) => Counts { cars_due: due, cars_urgent: urgent }
+    else => reports.load_site(edit tx, building.id).counts()
   }
 
-  site = load_site(edit tx, building.id.value)
-  Counts { cars_due, cars_urgent } = site.counts()
-  if cars_due == 0 { return none }
   DueBuilding {
-    id: building.id.value,
+    id: building.id,
     name: building.name,
-    revision: site.revision,
+    revision: building.revision,
     cars_due,
     cars_urgent,
   }
-}
-
-fn load_site(edit tx: Tx, building: Int) -> Site {
-  approved = access.approved_revisions()
-  latest = history.latest(edit tx, approved, building)
-    else fail error.new(404, "Building {building} has no approved revision.", "nothing_approved")
-
-  holdings = reports.holdings(edit tx, building)
-  var behind = copy holdings
-  behind.retain((_, number) => number != latest.number)
-  older = history.excerpts(edit tx, approved, building, behind)
-
-  var controllers = Map<CarId, Installed>()
-  for car, number in holdings {
-    held = if number == latest.number {
-      latest
-    } else {
-      older.first_where(revision => revision.number == number)
-        else panic("a controller holds an approved revision")
-    }
-
-    controllers[car] = Installed.of(number, held.plan.value, car)
-      else panic("a controller holds a revision that has its car")
-  }
-
-  Site { revision: latest.number, latest: latest.plan.value, controllers }
 }

@@ -1,7 +1,9 @@
 import keys
+import tasks
 import server/scenarios { Reply }
 import /src/scenes {
-  building_with_a_car, car_a, give_verdict, hire, send_report, submit_draft, test_keys, with_server,
+  building_with_a_car, car_a, give_verdict, hire, mezzanine, open_connections, send_report,
+  submit_draft, test_keys, with_server,
 }
 
 with scenarios
@@ -64,6 +66,12 @@ test "all work comes in full pages, however the buildings that are due are sprea
       _ = ilkka.post("/buildings/{id}/installations", `{"revision":1,"cars":[{"car":1}]}`)
     }
 
+    // These have to be counted again, and still aren't due.
+    for id in [3, 10] {
+      _ = aino.post("/buildings/{id}/revisions", `{}`)
+      _ = riitta.post("/buildings/{id}/revisions/2/review", `{"verdict":"approve"}`)
+    }
+
     due = [2, 6, 8, 9]
     for limit in 1..=5 {
       var after = ""
@@ -76,5 +84,28 @@ test "all work comes in full pages, however the buildings that are due are sprea
     }
 
     expect ilkka.get("/work?after=nonsense").status() == 400
+  })
+}
+
+test "a report that races an approval doesn't hide the work that the approval brings" {
+  set_time_limit(2m)
+  with_server(() => {
+    aino = building_with_a_car()
+    (riitta, ilkka) = (hire("Riitta", "reviewer"), hire("Ilkka", "installer"))
+    _ = give_verdict(riitta, submit_draft(aino), "approve")
+    _ = aino.post("/buildings/1/floors", mezzanine)
+    (pending, head_start) = (submit_draft(aino), each(0..5))
+    open_connections()
+    (reported, approved) = tasks.all(
+      () => send_report(ilkka, `{"revision":1,"cars":[{"car":1}]}`),
+      () => {
+        for _ in 0..head_start { _ = riitta.get("/buildings") }
+        give_verdict(riitta, pending, "approve")
+      },
+    )
+
+    expect reported.status() == 201 and approved.status() == 200
+    expect ilkka.get("/work").json_at("items")
+      == `[{"id":1,"name":"Torni","revision":2,"cars_due":1,"cars_urgent":0}]`
   })
 }
