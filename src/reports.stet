@@ -67,6 +67,8 @@ pub fn add(
   cars: [ReportedCar],
   note: Str,
 ) -> Int {
+  claim before load_holdings(_, of) { access.lock_reports(building: of) returned _ }
+
   approved = history.find(edit tx, access.approved_revisions(), building, revision)
     else fail error.new(404, "The building has no such approved revision.", "not_approved")
 

@@ -99,6 +99,36 @@ spec fn Differences.is_empty(self) -> Bool {
     and @emergency_return is none
 }
 
+// An installer strikes each `before` out of the old table and writes each `after` in, and has the
+// new one. An empty controller has no rows or settings. Rows have numbers, which fix their order.
+pub proof fn making_the_changes_gives_the_new_table(was: Table?, now: Table?, sheet: Sheet) {
+  require sheet.describes(was, now)
+  require if was is some(made) { made.lists_each_once() }
+  require if now is some(made) { made.lists_each_once() }
+  claim with_change(was?.name, sheet.differences.name) == now?.name
+  claim with_change(was?.parking, sheet.differences.parking) == now?.parking
+  claim with_change(was?.emergency_return, sheet.differences.emergency_return)
+    == now?.emergency_return
+  claim every stop: Stop {
+    ends_up_with(was?.stops else [], sheet.differences.stops, stop)
+      == (now?.stops else []).has(stop)
+  }
+
+  claim every button: Button {
+    ends_up_with(was?.buttons else [], sheet.differences.buttons, button)
+      == (now?.buttons else []).has(button)
+  }
+}
+
+spec fn with_change<T: Equal + Copy>(setting: T?, listed: Change<T>?) -> T? {
+  if listed is some(pair) { pair.after } else { setting }
+}
+
+spec fn ends_up_with<T: Equal + Copy>(rows: [T], listed: [Change<T>], row: T) -> Bool {
+  (any pair in listed { pair.after == some(row) })
+    or (rows.has(row) and every pair in listed { pair.before != some(row) })
+}
+
 // Returns a sheet for each car that's in either plan.
 pub fn sheets(before: Plan, after: Plan) -> List<Sheet> {
   claim every car: CarId {
