@@ -4,9 +4,18 @@ An HTTP service on Postgres that inserts, removes and relabels a building's floo
 car's stops, buttons and special destinations pointing at the right landing.
 
 Engineers edit a building's **draft**, and freeze it as a numbered **revision**. A reviewer approves
-that, and installers then get each car's **table**, with its differences from the last approved one.
+that, and each car then has a **table** to go in its controller.
 A **landing** is one side of one floor, such as `{"floor": 2, "side": "rear"}`. Settings name floors
 by their permanent ids, and stop numbers are worked out from the heights for each table.
+
+**Installers: go by the building's work,** at `GET /buildings/:id/work`, and report every visit. The
+work compares each car's latest approved table with the one that its controller holds, and
+`GET /work` lists the buildings that need a visit. Don't go by the differences in `/tables`, which
+are from the last approved revision, and so miss what changed in one that you skipped.
+
+**The service knows only what installers report.** It can't see a controller, and takes each to be
+empty until a report names it, even in a building that's already in use. So a controller's first
+report has no `from`, and may be of an older revision that it already holds.
 
 ## Running it
 
@@ -19,8 +28,8 @@ That builds it and serves http://127.0.0.1:8080, on a development database. Else
 `DATABASE_URL`, and if need be `HOST`, `PORT` and `HOSTS`, the names that it answers to. Any number
 of copies can share a database.
 
-In a second shell with the same `ADMIN_TOKEN`, this approves a building and then adds a mezzanine.
-It expects an empty database.
+In a second shell with the same `ADMIN_TOKEN`, this approves and installs a building, and then adds
+a mezzanine. It expects an empty database.
 
 ```sh
 get() { curl -s "127.0.0.1:8080$2" -H "Authorization: Bearer $1" -w '\n'; }
@@ -44,11 +53,12 @@ post $aino /buildings/1/cars '{
   "emergency_return": {"floor": 1, "side": "front"}}'
 post $aino /buildings/1/revisions '{"note": "First plan"}'
 post $riitta /buildings/1/revisions/1/review '{"verdict": "approve"}'
+post $ilkka /buildings/1/installations '{"revision": 1, "cars": [{"car": 1}]}'
 
 post $aino /buildings/1/floors '{"label": "M", "height_mm": 3000, "doors": [{"car": 1, "side": "rear"}]}'
 post $aino /buildings/1/revisions '{"note": "Mezzanine"}'
 post $riitta /buildings/1/revisions/2/review '{"verdict": "approve"}'
-get $ilkka /buildings/1/tables
+get $ilkka /buildings/1/work
 ```
 
 The last reply shows, among its differences, that the car parks at the same floor under a new number:
@@ -64,7 +74,7 @@ field that may be left out.
 |-|-|-|
 | `GET`, `POST /accounts` | admin | `name`, `role` (`engineer`, `reviewer`, `installer` or `admin`) |
 | `POST`, `DELETE /accounts/:id/token` | admin | |
-| `GET /buildings` | anyone | |
+| `GET /buildings`, `/work` | anyone | |
 | `POST /buildings`, `PATCH /buildings/:id` | engineer | `name` |
 
 The rest are under `/buildings/:id`.
@@ -86,10 +96,27 @@ The rest are under `/buildings/:id`.
 | `GET /draft`, `/revisions/:number/plan` | engineer, reviewer | |
 | `GET /draft/tables`, `/revisions/:number/tables` | engineer, reviewer | |
 | `GET /tables`, of the latest approved revision | anyone | |
+| `GET /work`, `/installations` | anyone | |
+| `POST /installations` | installer | `revision`, `cars` (each a `car` and `from?`), `note?` |
 
 - **Tables** come with each car's `status` (`added`, `changed`, `unchanged` or `removed`) and its
   `differences`, as pairs of `before` and `after`. What's new has no `before`, and what's gone has
   no `after`. `?car=2` picks one car, and `?since=1` compares with an older approved revision.
+- **A building's work** has its latest approved `revision`, and `cars`: each that's in that revision
+  or whose controller isn't empty, by id. They're as in the tables, but compared with the revision
+  that's `installed`, which an empty controller leaves out. A car is due unless it's `unchanged`. It's
+  `urgent` if its controller's emergency return is a landing that it no longer serves, or for a
+  removed car, if that floor is gone. `?car=2` picks one car.
+- **All work** lists the buildings that have a car due, each with its `id`, `name`, `revision`,
+  `cars_due` and `cars_urgent`.
+- **A report** says that each named controller now holds `revision`, or is empty if that lacks its
+  car. Any approved revision will do. `from` is what the controller held, and is left out if it was
+  empty. The reply has the report's `number`. A report is saved whole, or refused by the first of
+  these: 400 if it's malformed, or names no car or one twice; 404 `not_approved`; 404 `unknown_car`
+  if a car isn't in the revision and its controller is empty; and 409 `stale_sheet` if a `from`
+  disagrees with the record. After that last one, get the work again.
+- **The log,** `/installations`, has the newest report first, each with its `number`, `revision`,
+  `cars`, `note`, `installed_by` and `installed_at`. `?car=2` keeps those that name that car.
 - **An edit or a copy** replies with the `id` of what it added, if anything, and the differences of
   each car that it affected, including any button or parking floor that was dropped.
 - **A refusal** has an `error` in words. If a rule refused it, it has a `code` too, such as
@@ -134,6 +161,15 @@ These hold for every plan, in every call that doesn't panic.
   parking floor and emergency return that changed, once, with its own `before` and `after`, and
   nothing else. They're empty exactly when it's `unchanged`. A reply of tables has those for just
   the cars that were asked for, once each.
+- **Work.** Given the latest plan and the tables that the controllers hold, the work has just the
+  right cars, each with a true status, differences and `urgent`, and the full list is in order of id.
+  Making a car's changes to the table that it holds gives just the rows and settings of the latest.
+  The counts are of the cars that are due and urgent, and an urgent car is always due. Finding what
+  the controllers hold, and which buildings `GET /work` lists, are only tested.
+- **Reports.** Given an approved plan and what the controllers hold, a well-formed report is accepted
+  just when each car is known and each `from` is right, and an unknown car is refused first. It moves
+  just the named controllers, from what they held to the revision, or to empty if that lacks the car.
+  Saving it is only tested.
 - **Saving.** A plan's JSON reads back as the same plan. Its trip through Postgres is only tested.
 
 The proofs start from plans that have been loaded, and stop before a reply becomes JSON. They don't
@@ -146,11 +182,14 @@ see what any SQL does, which edit a route asks for, or which `code` a refusal ha
   nowhere. Repeated labels and names aren't looked for then.
 - The database refuses to delete or renumber a revision, to change its building, its plan or its
   verdict, to let its own engineer review it, and to have two pending in a building.
+- It also refuses to change or delete a report's rows, to save a report of a revision that isn't
+  approved, and to save one that doesn't start from what each car's previous report left.
 
 ### Only tested
 
 - Work on one building leaves the others alone, and an installer gets the right revision, compared
-  with the right one. Random work on several buildings is compared with a plain list of them.
+  with the right one. Random edits, reviews and reports on several buildings are compared with a
+  plain list of them.
 - Each route makes the right edit, and admits only its own roles.
 - No reply to an installer depends on a draft, or on a revision that isn't approved. They do see
   every building's current name.
@@ -159,4 +198,7 @@ see what any SQL does, which edit a route asks for, or which `code` a refusal ha
 - Nothing is lost, half saved or done twice in races, retries and crashes.
 
 Random edits and random copies are also compared with simple models. slow/largest.py tries the
-largest building, and is run by hand.
+largest building, and slow/all_work.py times `GET /work`. Both are run by hand.
+
+`GET /work` uses the counts that a building's last report saved. It has to read the plans of each
+building that has had a revision approved since, so its time depends on how many have.
