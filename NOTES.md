@@ -1,8 +1,9 @@
 # Notes
 
 ## Open questions
-- **Is a car urgent if its emergency return has only moved?** The landing may have a new height or
-  stop number that its controller doesn't know. The car still serves it, so it's due but not urgent.
+- **Should a new floor be able to take over a button that's in use?** The ticket sets its button as
+  `PUT` would, and `PUT` replaces one. But that would break rule 2, so it gets 409 `button_taken`.
+  An engineer who means it can delete the button first, or `PUT` it afterwards.
 
 ## Rules that must always hold
 1. A car's stops are numbered 1, 2, 3… from its lowest floor up, whatever the labels say.
@@ -21,6 +22,9 @@
     approved revision or nothing.
 11. Reports are never changed or lost, and each starts from what the car's previous report left, even
     when installers report at once.
+12. When an insertion or a copy is accepted, each button that it asked for leads to the door that it
+    was given with.
+13. A floor, its doors and its buttons are saved together or not at all.
 
 ## Other rules
 - A tower is a building of its own. Copying one makes a new building, which may gain and lose floors
@@ -43,7 +47,11 @@
   has to make the labels differ.
 - No two floors have the same height, and a change of height can't take a floor past another.
 - The id of a removed floor or car is never used again. A copied tower starts with the original's ids.
-- A new floor gets no buttons, and a car with no door there keeps its stop numbers.
+- A new floor gets just the buttons that its doors name, and a car with no door there keeps its stop
+  numbers.
+- In a copy, a new floor may use a button number that a removed floor freed, but not one that another
+  new floor gave to the same car.
+- A new floor is refused for `button_repeated` before its other faults, and `button_taken` after them.
 - Several buttons may lead to one landing, and a landing may have none.
 - A parking floor lasts until the car's last door on that floor is removed.
 - A whole car can be removed, along with its emergency return.
@@ -51,6 +59,7 @@
 - A copied tower has no revisions, so installers get nothing for it until one is approved.
 - Controllers start empty, also in a copied tower, and in a building from before reports were kept.
 - A report for an unknown building gets `not_approved`, and its work gets `nothing_approved`.
+- A car whose emergency return has only a new height or stop number is due, but isn't urgent.
 - A `from` that's null counts as left out, and the log leaves it out.
 - An account has one role, which never changes, and applies to every building.
 - An account's writes take turns, even in different buildings. Ending its token waits for those that
