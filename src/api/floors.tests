@@ -1,7 +1,7 @@
 import keys
 import tasks
 import server/scenarios { TestClient, kill, start }
-import /src/scenes { building_with_floors, hire, test_keys, with_server }
+import /src/scenes { building_with_a_car, building_with_floors, hire, test_keys, with_server }
 import ./plan_view { PlanView }
 
 with scenarios
@@ -42,6 +42,18 @@ test "a refused edit says why, and saves nothing" {
     passing = `{"floors":[{"id":1,"label":"P"},{"id":2,"height_mm":7000}]}`
     expect aino.patch(path, passing).text_at("code") == "floors_reordered"
     expect labels(aino) == "K 1 2"
+  })
+}
+
+test "a floor that asks for a button that's in use is refused, and saves nothing" {
+  with_server(() => {
+    aino = building_with_a_car()
+    draft = aino.get("/buildings/1/draft").body
+    doors = `[{"car":1,"side":"front","button":4},{"car":1,"side":"rear","button":3}]`
+    refused = aino.post(path, `{"label":"M","height_mm":3000,"doors":` + doors + `}`)
+    expect refused.status() == 409 and refused.text_at("code") == "button_taken"
+    expect refused.text_at("error") == "Car 1's button 3 leads to another floor."
+    expect aino.get("/buildings/1/draft").body == draft
   })
 }
 

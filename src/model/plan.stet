@@ -1,6 +1,6 @@
 // A building's floors and cars, and the edits that keep the two in step.
 import json { Json }
-import ./car { Car, CarEdit, Landing, Side }
+import ./car { ButtonNumber, Car, CarEdit, Landing, Side }
 import ./floors { Floor, FloorUpdate, Floors, Height, after_updates }
 import ./ids { CarId, FloorId }
 import ./names { Label, Name }
@@ -46,7 +46,8 @@ spec fn Plan.is_name_free(self, name: Name, owner: CarId?) -> Bool {
 
 // ## Floors
 
-pub data Door { car: CarId, side: Side }
+// `button` is the number of a new button in the car, which leads to this door.
+pub data Door { car: CarId, side: Side, button: ButtonNumber? = none }
 
 // A car that has no door here passes the floor by, and keeps its stop numbers.
 pub data NewFloor { label: Label, height_mm: Height, doors: List<Door> = [] }
@@ -63,18 +64,42 @@ pub fn Plan.insert_floor(edit self, new: NewFloor) -> FloorId {
 
   claim if succeeds { @gained_doors(result, new.doors, old self) }
 
+  check_no_button_repeats(new.doors)
   for door in new.doors {
     if not @cars.has(door.car) { fail Refusal.unknown_car(door.car) }
   }
 
-  floor = @floors.insert(new.label, new.height_mm)
+  // The floor's own faults come first, so one that's sent twice is told that its height is taken.
+  var floors = copy @floors
+  floor = floors.insert(new.label, new.height_mm)
+  for door in new.doors { @check_button_is_free(door) }
+
+  @floors = floors
   for at, door in new.doors {
     invariant @gained_doors(floor, new.doors[..at], old self)
 
-    @cars[door.car].add_landing(Landing { floor, side: door.side })
+    landing = Landing { floor, side: door.side }
+    @cars[door.car].add_landing(landing)
+    if door.button is some(number) { @cars[door.car].apply(:set_button(number, landing)) }
   }
 
   floor
+}
+
+fn check_no_button_repeats(doors: [Door]) {
+  var given = Set<(CarId, ButtonNumber)>()
+  for door in doors {
+    number = door.button else continue
+    if given.has((door.car, number)) { fail Refusal.button_repeated(door.car, number) }
+    given.add((door.car, number))
+  }
+}
+
+// Setting a button that's in use would send its passengers to the new floor.
+fn Plan.check_button_is_free(self, door: Door) {
+  if door.button is some(number) and @cars[door.car].buttons.has(number) {
+    fail Refusal.button_taken(door.car, number)
+  }
 }
 
 spec fn Plan.can_insert(self, new: NewFloor) -> Bool {

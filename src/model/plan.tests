@@ -15,6 +15,47 @@ test "a floor isn't added if one of its doors names no car" {
   expect plan.floors == office().floors
 }
 
+fn mezzanine_with(doors: [Door]) -> NewFloor { NewFloor { ..mezzanine(), doors } }
+
+test "a new floor's buttons are as if they had been set afterwards" {
+  doors = [
+    Door { car: local, side: :rear, button: 6 },
+    Door { car: local, side: :rear, button: 500 },
+    Door { car: local, side: :front },
+    Door { car: express, side: :front, button: 6 },
+  ]
+
+  var at_once = office(), in_steps = office()
+  _ = at_once.insert_floor(mezzanine_with(doors))
+  _ = in_steps.insert_floor(mezzanine_with(doors.map(door => Door { ..door, button: none })))
+  for number in [6, 500] { in_steps.edit_car(local, :set_button(number, rear(5))) }
+  in_steps.edit_car(express, :set_button(6, front(5)))
+  expect at_once == in_steps
+}
+
+test "a floor isn't added if it gives a car one number twice, even for the same door" {
+  var plan = office()
+  door = Door { car: local, side: :rear, button: 6 }
+  doors = [door, Door { ..door, car: express }, Door { ..door, side: each(Side.all) }]
+  expect plan.insert_floor(mezzanine_with(doors)) fails :button_repeated(_, 6)
+  expect plan == office()
+}
+
+test "a new floor can't have a button's number until that car has stopped using it" {
+  var plan = office()
+  new = mezzanine_with([
+    Door { car: express, side: :front, button: 3 },
+    Door { car: local, side: :rear, button: 3 },
+  ])
+  expect plan.insert_floor(new) fails :button_taken(_, 3)
+  expect plan == office()
+
+  plan.edit_car(local, :remove_button(3))
+  _ = plan.insert_floor(new)
+  expect plan.cars[local].buttons[3] == rear(5)
+  expect plan.insert_floor(new) fails :height_taken(_)
+}
+
 test "a removed floor takes its doors, buttons and parking from every car" {
   var plan = office()
   plan.remove_floor(FloorId(4))

@@ -14,6 +14,8 @@ pub type Refusal =
   | floors_reordered
   | unknown_landing(Landing)
   | unknown_button(Int)
+  | button_repeated(CarId, Int)
+  | button_taken(CarId, Int)
   | landing_not_served(Landing)
   | floor_not_served(FloorId)
   | emergency_landing(Landing)
@@ -37,6 +39,10 @@ pub fn Refusal.error(self) -> error.Error {
     :floor_repeated(floor) =>
       error.bad_request("Floor {Int(floor)} is listed twice.", "floor_repeated")
     :floors_reordered => error.conflict("A floor can't reach or pass another.", "floors_reordered")
+    :button_repeated(car, number) =>
+      error.bad_request("Car {Int(car)}'s button {number} is listed twice.", "button_repeated")
+    :button_taken(car, number) =>
+      error.conflict("Car {Int(car)}'s button {number} leads to another floor.", "button_taken")
     :name_taken(car) => error.conflict("Car {Int(car)} has that name.", "name_taken")
     :landing_not_served(landing) =>
       error.conflict("The car has no {door(landing)}.", "landing_not_served")
