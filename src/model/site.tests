@@ -1,3 +1,4 @@
+import ./floors { FloorUpdate }
 import ./ids { FloorId }
 import ./plan { NewFloor }
 import ./samples { express, front, local, mezzanine, office, rear }
@@ -51,6 +52,14 @@ test "a car is urgent once it loses the door that its controller returns to" {
 
   plan.edit_car(local, :add_landing(front(2)))
   expect urgent_cars(plan) == []
+}
+
+test "a car whose emergency return has only a new height or stop number is due, but not urgent" {
+  var raised = office(), renumbered = office()
+  raised.update_floors([FloorUpdate { id: FloorId(2), height_mm: 500 }])
+  renumbered.remove_floor(FloorId(1))
+  expect site_with([local, express], raised).counts() == Counts { cars_due: 2, cars_urgent: 0 }
+  expect site_with([local, express], renumbered).counts() == Counts { cars_due: 1, cars_urgent: 0 }
 }
 
 test "a removed car is urgent once its emergency floor is gone, even if another takes its place" {
