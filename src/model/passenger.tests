@@ -12,7 +12,7 @@ type Key = Int where 1 <= it <= 3
 data Spot { level: Level, side: Side }
 
 type Step =
-  | insert_floor(Spot)
+  | insert_floor(Spot, Key?)
   | insert_blind_floor(Level)
   | remove_floor(Level)
   | relabel(Level)
@@ -35,7 +35,8 @@ data Shaft {
 
 fn Shaft.allows(self, step: Step) -> Bool {
   match step {
-    :insert_floor(spot) => not @levels.has(spot.level)
+    :insert_floor(spot, key) =>
+      not @levels.has(spot.level) and not @buttons.any((used, _) => used == key)
     :insert_blind_floor(level) => not @levels.has(level)
     :remove_floor(level) => @levels.has(level) and level != @emergency.level
     :relabel(level) => @levels.has(level)
@@ -48,9 +49,10 @@ fn Shaft.allows(self, step: Step) -> Bool {
 
 fn Shaft.follow(edit self, step: Step) {
   match step {
-    :insert_floor(spot) => {
+    :insert_floor(spot, button) => {
       @levels.push(spot.level)
       @doors.push(spot)
+      if button is some(key) { @buttons[key] = spot }
     }
     :insert_blind_floor(level) => @levels.push(level)
     :remove_floor(level) => {
@@ -86,8 +88,8 @@ fn try_step(edit plan: Plan, step: Step, label: Str) -> Bool {
 
 fn take_step(edit plan: Plan, step: Step, label: Str) {
   match step {
-    :insert_floor(spot) => {
-      door = Door { car: only_car, side: spot.side }
+    :insert_floor(spot, button) => {
+      door = Door { car: only_car, side: spot.side, button }
       _ = plan.insert_floor(NewFloor { label, height_mm: spot.level, doors: [door] })
     }
     :insert_blind_floor(level) => _ = plan.insert_floor(NewFloor { label, height_mm: level })

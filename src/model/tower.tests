@@ -3,7 +3,7 @@
 import ./car { Side }
 import ./controller { Destination, Table, table_of }
 import ./ids { CarId }
-import ./samples { express, local, office }
+import ./samples { express, local, office, rear }
 
 // The office has floors 1 to 4, at levels -2, 0, 2 and 4. With so few, alterations often clash.
 type Id = Int where 1 <= it <= 5
@@ -18,16 +18,24 @@ table Sign  | label: Str {
   roof      | "R"
 }
 
+// The local car's buttons 4 and 5 lead to floors 3 and 4, and the other numbers are free.
+type Key = Int where 4 <= it <= 7
+
+data Opening { side: Side, button: Key? = none }
 data Update { id: Id, sign: Sign?, level: Level? }
-data Insertion { sign: Sign, level: Level, local_door: Side?, express_door: Side? }
+data Insertion { sign: Sign, level: Level, local_door: Opening?, express_door: Opening? }
 
 data Order { removed: List<Id>, updated: List<Update>, inserted: List<Insertion> }
   where removed.size <= 2 and updated.size <= 2 and inserted.size <= 2
 
 fn Insertion.doors(self) -> List<Door> {
   var doors = List<Door>()
-  if @local_door is some(side) { doors.push(Door { car: local, side }) }
-  if @express_door is some(side) { doors.push(Door { car: express, side }) }
+  for (car, opening) in [(local, @local_door), (express, @express_door)] {
+    if opening is some(door) {
+      doors.push(Door { car, side: door.side, button: door.button })
+    }
+  }
+
   doors
 }
 
@@ -45,8 +53,8 @@ fn Order.alterations(self) -> Alterations {
   }
 }
 
-// A new storey has no `origin` in the office.
-data Storey { origin: Id?, label: Text, level: Level, cars: List<CarId> }
+// A new storey has no `origin` in the office, and only a new one lists its `doors`.
+data Storey { origin: Id?, label: Text, level: Level, cars: List<CarId>, doors: List<Door> = [] }
 
 const office_storeys: List<Storey> = [
   Storey { origin: 1, label: "K", level: -2, cars: [local] },
@@ -74,13 +82,40 @@ fn Order.storeys(self) -> List<Storey>? {
 
   if not storeys.map(storey => storey.level).is_sorted() { return none }
   for new in @inserted {
-    cars = new.doors().map(door => door.car)
-    storeys.push(Storey { origin: none, label: new.sign.label, level: new.level, cars })
+    doors = new.doors()
+    cars = doors.map(door => door.car)
+    storeys.push(Storey { origin: none, label: new.sign.label, level: new.level, cars, doors })
   }
 
   if repeats(storeys.map(storey => storey.level)) { return none }
   if repeats(storeys.map(storey => storey.label)) { return none }
+  for car in [local, express] {
+    if repeats(panel(car, storeys).map(button => button.number)) { return none }
+  }
+
   storeys.sorted_by(storey => storey.level)
+}
+
+data PanelButton { number: Int, stop: Int, side: Side }
+
+// Returns the car's buttons in the office whose storeys are left, and those of the new storeys.
+fn panel(car: CarId, storeys: [Storey]) -> List<PanelButton> {
+  var buttons = List<PanelButton>()
+  for at, storey in storeys.filter(storey => storey.cars.has(car)) {
+    for number, landing in office().cars[car].buttons {
+      if storey.origin == Int(landing.floor) {
+        buttons.push(PanelButton { number, stop: at + 1, side: landing.side })
+      }
+    }
+
+    for door in storey.doors {
+      if door.car == car and door.button is some(number) {
+        buttons.push(PanelButton { number, stop: at + 1, side: door.side })
+      }
+    }
+  }
+
+  buttons.sorted_by(button => button.number)
 }
 
 fn repeats<T: Equal>(items: [T]) -> Bool {
@@ -98,11 +133,11 @@ fn expect_table(tower: Plan, car: CarId, storeys: [Storey]) {
     expect stop.label == served[at].label and stop.height_mm == served[at].level * level_mm
   }
 
-  kept = was.buttons.filter(button => stop_for(served, button.destination.floor) is not none)
-  expect now.buttons.map(button => button.number) == kept.map(button => button.number)
-  for at, button in kept {
-    expect_follows(served, button.destination, now.buttons[at].destination)
-  }
+  expect panel(car, storeys) == now.buttons.map(button => PanelButton {
+    number: button.number,
+    stop: button.destination.stop,
+    side: button.destination.side,
+  })
 
   expect_follows(served, was.emergency_return, now.emergency_return)
   expect now.parking?.stop == stop_for(served, FloorId(4))
@@ -133,11 +168,37 @@ test "each step of a copy may take a label and a height that the step before it 
   order = Order {
     removed: [4],
     updated: [Update { id: 3, sign: :top, level: 4 }, Update { id: 1, sign: :garage, level: -1 }],
-    inserted: [Insertion { sign: :cellar, level: -2, local_door: :rear, express_door: none }],
+    inserted: [
+      Insertion {
+        sign: :cellar,
+        level: -2,
+        local_door: Opening { side: :rear },
+        express_door: none,
+      },
+    ],
   }
 
   made = table_in(order.alterations().applied_to(office()), local)
   expect made.stops.map(stop => "{stop.label}") == ["K", "P", "1", "3"]
   expect made.buttons.map(button => button.destination.stop) == [2, 3, 3, 4]
   expect made.parking is none
+}
+
+fn with_button(sign: Sign, level: Level, button: Key) -> Insertion {
+  Insertion { sign, level, local_door: Opening { side: :rear, button }, express_door: none }
+}
+
+test "a new floor may only take a button's number if the copy removes that button's floor" {
+  order = Order { removed: [4], updated: [], inserted: [with_button(:roof, 5, button: 5)] }
+  expect order.alterations().applied_to(office()).cars[local].buttons[5] == rear(5)
+  expect Order { ..order, removed: [3] }.alterations().applied_to(office()) fails :button_taken(
+    _,
+    5,
+  )
+}
+
+test "two of a copy's new floors can't have the same button" {
+  inserted = [with_button(:mezzanine, 1, button: 6), with_button(:roof, 5, button: 6)]
+  order = Order { removed: [], updated: [], inserted }
+  expect order.alterations().applied_to(office()) fails :button_taken(_, 6)
 }
