@@ -6,8 +6,8 @@ import server/scenarios { Reply, TestClient, anonymous, served_routes, wait }
 import server/test_db
 import server/two_worlds
 import ./scenes {
-  admin, building_with_a_car, car_a, give_verdict, hire, mezzanine, open_connections, send_report,
-  submit_draft, test_keys, with_server,
+  admin, building_with_a_car, car_a, give_verdict, hire, mezzanine, open_connections, roof,
+  send_report, submit_draft, test_keys, with_server,
 }
 
 with scenarios
@@ -202,7 +202,8 @@ fn record_building(engineer: TestClient, path: Str) {
     + labels
     + `,"insert_floors":[`
     + mezzanine
-    + `,{"label":"R","height_mm":18000}]}`
+    + ",{roof},"
+    + `{"label":"P","height_mm":-6000}]}`
   expect engineer.patch("{path}/floors", `{"floors":` + labels + `}`).status() == 200
   expect engineer.post("{path}/cars", car_a).status() == 201
   expect engineer.post("{path}/cars", goods).status() == 201

@@ -53,6 +53,9 @@ pub const car_a: Str =
 
 pub const mezzanine: Str = `{"label":"M","height_mm":3000,"doors":[{"car":1,"side":"rear"}]}`
 
+pub const roof: Str = `{"label":"R","height_mm":18000,"doors":[{"car":1,"side":"front","button":5},`
+  + `{"car":1,"side":"rear","button":6}]}`
+
 // Like building_with_floors, with car_a as car 1.
 pub fn building_with_a_car() -> TestClient {
   aino = building_with_floors()

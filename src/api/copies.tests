@@ -1,7 +1,7 @@
 import keys
 import server/scenarios { TestClient }
 import /src/scenes {
-  building_with_a_car, give_verdict, hire, mezzanine, submit_draft, test_keys, with_server,
+  building_with_a_car, give_verdict, hire, mezzanine, roof, submit_draft, test_keys, with_server,
 }
 
 with scenarios
@@ -54,7 +54,7 @@ test "whatever fails, a copy is saved whole or not at all, and a retry doesn't m
   with_server(() => {
     aino = building_with_a_car()
     retrying = aino.with_header("idempotency-key", "twin")
-    body = `{"name":"Twin","remove_floors":[1],"insert_floors":[` + mezzanine + `]}`
+    body = `{"name":"Twin","remove_floors":[1],"insert_floors":[` + "{mezzanine},{roof}]}"
     whole = aino.get("/buildings/{aino.post(path, body).int_at("id")}/draft").body
 
     _ = simulate(() => retrying.post(path, body))

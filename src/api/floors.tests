@@ -1,7 +1,9 @@
 import keys
 import tasks
 import server/scenarios { TestClient, kill, start }
-import /src/scenes { building_with_a_car, building_with_floors, hire, test_keys, with_server }
+import /src/scenes {
+  building_with_a_car, building_with_floors, hire, open_connections, roof, test_keys, with_server,
+}
 import ./plan_view { PlanView }
 
 with scenarios
@@ -67,6 +69,40 @@ test "engineers who insert floors at the same time lose none of them" {
 
     expect statuses.all(status => status == 201)
     expect labels(engineers[0]) == "K 1 2 3 4 5 6 7 8"
+  })
+}
+
+test "of engineers who want one button for their new floors at the same time, just one gets it" {
+  with_server(() => {
+    engineers = [building_with_a_car()] + List.filled_by(3, n => hire("Eero {n}", "engineer"))
+    open_connections()
+    replies = tasks.map_index(4, n => {
+      engineers[n].post(path, roof.replace("R", "R{n}").replace("18000", "1800{n}"))
+    })
+
+    winner = replies.find_where(reply => reply.status() == 201) else panic("nobody got it")
+    for at, reply in replies {
+      if at != winner { expect reply.text_at("code") == "button_taken" }
+    }
+
+    expect labels(engineers[0]) == "K 1 2 R{winner}"
+    expect engineers[0].get("/buildings/1/draft").json_at("cars.0.buttons.3")
+      == `{"number":5,"landing":{"floor":4,"side":"front"}}`
+  })
+}
+
+test "whatever fails, a floor is saved with its doors and buttons, or not at all" {
+  set_time_limit(5m)
+  with_server(() => {
+    aino = building_with_a_car()
+    _ = aino.post("/buildings/1/copies", `{"name":"Twin","insert_floors":[` + roof + `]}`)
+    (before, whole) = (aino.get("/buildings/1/draft").body, aino.get("/buildings/2/draft").body)
+
+    retrying = aino.with_header("idempotency-key", "roof")
+    _ = simulate(() => retrying.post(path, roof))
+    expect [before, whole].has(aino.get("/buildings/1/draft").body)
+    expect retrying.post(path, roof).status() == 201
+    expect aino.get("/buildings/1/draft").body == whole
   })
 }
 
