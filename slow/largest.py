@@ -111,6 +111,34 @@ def replace_every_car(engineer, reviewer, installer):
     assert call(installer, "GET", "/work") == {"items": []}
 
 
+def insert_many_buttons(engineer):
+    """Each body has about as many doors with buttons as fit in 1 MiB."""
+    cars, numbers = range(CARS + 1, 2 * CARS + 1), range(5, 159)
+    doors = [{"car": car, "side": "rear", "button": number} for number in numbers for car in cars]
+    floors = [
+        {"label": f"N{at}", "height_mm": -1 - at, "doors": doors[at * CARS : (at + 1) * CARS]}
+        for at in range(len(numbers))
+    ]
+    freed = list(range(3, 3 + len(floors)))
+    body = {"name": "Rebuilt", "remove_floors": freed, "insert_floors": floors}
+    check_new_buttons(call(engineer, "POST", "/buildings/1/copies", body, 201), numbers)
+
+    cellar = {"label": "N", "height_mm": -1, "doors": doors}
+    assert call(engineer, "POST", "/buildings/1/floors", cellar, 409)["code"] == "button_taken"
+    body = {"name": "Cleared", "remove_floors": freed[: len(numbers) // 2 + 2]}
+    cleared = call(engineer, "POST", "/buildings/1/copies", body, 201)["id"]
+    inserted = call(engineer, "POST", f"/buildings/{cleared}/floors", cellar, 201)
+    check_new_buttons(inserted, numbers)
+
+
+def check_new_buttons(edited, numbers):
+    assert len(edited["cars"]) == CARS
+    for car in edited["cars"]:
+        buttons = [change["after"] for change in car["differences"]["buttons"] if "after" in change]
+        new = [button["number"] for button in buttons if "N" in button["destination"]["label"]]
+        assert new == list(numbers)
+
+
 def main():
     with running_server():
         engineer, reviewer, installer = hire("engineer"), hire("reviewer"), hire("installer")
@@ -122,6 +150,7 @@ def main():
         check_tables(installer)
         check_work(installer)
         replace_every_car(engineer, reviewer, installer)
+        insert_many_buttons(engineer)
 
     for route, (seconds, size) in slowest.items():
         print(f"{seconds:5.2f} s {size:>11,} bytes  {route}")
