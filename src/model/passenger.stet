@@ -27,6 +27,8 @@ pub proof fn a_new_floor_or_label_moves_no_destination(before: Plan, after: Plan
     }
   }
 
+  prove every button in was.buttons { before.cars[car].buttons.has(button.number) }
+  prove every button in was.buttons { after.cars[car].buttons.has(button.number) }
   prove every button in was.buttons {
     any same in now.buttons { same.number == button.number }
   }

@@ -63,6 +63,7 @@ pub fn Plan.insert_floor(edit self, new: NewFloor) -> FloorId {
   }
 
   claim if succeeds { @gained_doors(result, new.doors, old self) }
+  claim if succeeds { @gained_buttons(result, new.doors, old self) }
 
   check_no_button_repeats(new.doors)
   for door in new.doors {
@@ -72,23 +73,58 @@ pub fn Plan.insert_floor(edit self, new: NewFloor) -> FloorId {
   // The floor's own faults come first, so one that's sent twice is told that its height is taken.
   var floors = copy @floors
   floor = floors.insert(new.label, new.height_mm)
-  for door in new.doors { @check_button_is_free(door) }
+  for at, door in new.doors {
+    invariant every done in new.doors[..at] { @can_add_door(done) }
+
+    @check_button_is_free(door)
+  }
 
   @floors = floors
-  for at, door in new.doors {
-    invariant @gained_doors(floor, new.doors[..at], old self)
+  @add_doors(floor, new.doors)
+  floor
+}
+
+fn Plan.add_doors(edit self, floor: FloorId, doors: [Door]) {
+  proved require @floors.has(floor) and has_distinct_buttons(doors)
+  proved require every door in doors { @can_add_door(door) }
+  claim succeeds and @floors == old @floors and @has_cars_of(old self)
+  claim @keeps_heights_and_settings_of(old self)
+  claim @gained_doors(floor, doors, old self)
+  claim @gained_buttons(floor, doors, old self)
+
+  for at, door in doors {
+    invariant @keeps_heights_and_settings_of(old self)
+    invariant @gained_doors(floor, doors[..at], old self)
+    invariant @gained_buttons(floor, doors[..at], old self)
+
+    prove (old self).can_add_door(door)
+    prove if door.button is some(number) {
+      every side: Side {
+        not doors[..at].has(Door { car: door.car, side, button: number })
+      }
+    }
+
+    prove @can_add_door(door)
+    prove every other: Door {
+      doors[..at + 1].has(other) == (doors[..at].has(other) or other == door)
+    }
 
     landing = Landing { floor, side: door.side }
     @cars[door.car].add_landing(landing)
     if door.button is some(number) { @cars[door.car].apply(:set_button(number, landing)) }
   }
-
-  floor
 }
 
 fn check_no_button_repeats(doors: [Door]) {
+  claim succeeds == has_distinct_buttons(doors)
+
   var given = Set<(CarId, ButtonNumber)>()
-  for door in doors {
+  for at, door in doors {
+    invariant has_distinct_buttons(doors[..at])
+    invariant every key: (CarId, ButtonNumber) {
+      given.has(key) == any done in doors[..at] { done.car == key.0 and done.button == key.1 }
+    }
+
     number = door.button else continue
     if given.has((door.car, number)) { fail Refusal.button_repeated(door.car, number) }
     given.add((door.car, number))
@@ -103,7 +139,25 @@ fn Plan.check_button_is_free(self, door: Door) {
 }
 
 spec fn Plan.can_insert(self, new: NewFloor) -> Bool {
-  @floors.has_room_for(new.label, new.height_mm) and every door in new.doors { @cars.has(door.car) }
+  @floors.has_room_for(new.label, new.height_mm)
+    and has_distinct_buttons(new.doors)
+    and every door in new.doors { @can_add_door(door) }
+}
+
+spec fn Plan.can_add_door(self, door: Door) -> Bool {
+  @cars.get(door.car) is some(car)
+    and if door.button is some(number) { not car.buttons.has(number) }
+}
+
+// No number is given twice for one car.
+spec fn has_distinct_buttons(doors: [Door]) -> Bool {
+  every later in 0..doors.size {
+    every earlier in 0..later {
+      doors[later].button is none
+        or doors[later].button != doors[earlier].button
+        or doors[later].car != doors[earlier].car
+    }
+  }
 }
 
 // No car was added, removed or renamed.
@@ -117,7 +171,25 @@ pub spec fn Plan.gained_doors(self, floor: FloorId, doors: [Door], was: Plan) ->
     @cars.get(id) is some(now) and every landing: Landing {
       now.landings.has(landing)
         == (car.landings.has(landing)
-          or (landing.floor == floor and doors.has(Door { car: id, side: landing.side })))
+          or (landing.floor == floor and lists_door(doors, id, landing.side)))
+    }
+  }
+}
+
+pub spec fn lists_door(doors: [Door], car: CarId, side: Side) -> Bool {
+  any door in doors { door.car == car and door.side == side }
+}
+
+// Each car has the buttons that it had, those of `doors` that are its own, and no others. The old
+// ones lead where they did, and each new one to the door that it was given with.
+pub spec fn Plan.gained_buttons(self, floor: FloorId, doors: [Door], was: Plan) -> Bool {
+  every id, car in was.cars {
+    @cars.get(id) is some(now) and every button: ButtonNumber {
+      every landing: Landing {
+        (now.buttons.get(button) == landing)
+          == (car.buttons.get(button) == landing
+            or (landing.floor == floor and doors.has(Door { car: id, side: landing.side, button })))
+      }
     }
   }
 }
@@ -127,11 +199,11 @@ pub spec fn Plan.gained_doors(self, floor: FloorId, doors: [Door], was: Plan) ->
 pub spec fn Plan.keeps_heights_and_settings_of(self, was: Plan) -> Bool {
   (every floor in was.floors.all {
     any same in @floors.all { same.id == floor.id and same.height_mm == floor.height_mm }
-  }) and every id, car in was.cars { @cars.get(id) is some(now) and has_same_settings(car, now) }
+  }) and every id, car in was.cars { @cars.get(id) is some(now) and still_has_settings(car, now) }
 }
 
-spec fn has_same_settings(was: Car, now: Car) -> Bool {
-  identical(now.buttons, was.buttons)
+spec fn still_has_settings(was: Car, now: Car) -> Bool {
+  (every number, landing in was.buttons { now.buttons.get(number) == landing })
     and now.parking == was.parking
     and now.emergency_return == was.emergency_return
 }

@@ -2,7 +2,7 @@
 import ./car { ButtonNumber, Car, Landing }
 import ./floors { Floor, FloorUpdate, Floors }
 import ./ids { FloorId }
-import ./plan { Door, NewFloor, Plan }
+import ./plan { Door, NewFloor, Plan, lists_door }
 
 // How the copy's floors differ from the original's.
 pub data Alterations {
@@ -50,7 +50,7 @@ spec fn keeps_settings(original: Plan, tower: Plan, removed: [FloorId]) -> Bool 
     tower.cars.get(id) is some(now)
       and now.emergency_return == was.emergency_return
       and keeps_parking(was, now, removed)
-      and keeps_buttons(was, now, removed)
+      and keeps_buttons(was, now, removed, original.floors)
   }
 }
 
@@ -62,12 +62,13 @@ spec fn keeps_parking(was: Car, now: Car, removed: [FloorId]) -> Bool {
   }
 }
 
-spec fn keeps_buttons(was: Car, now: Car, removed: [FloorId]) -> Bool {
+// Any other button leads to a new floor, and has_new_floors says which those are.
+spec fn keeps_buttons(was: Car, now: Car, removed: [FloorId], original: Floors) -> Bool {
   every number: ButtonNumber {
-    if was.buttons.get(number) is some(landing) and removed.has(landing.floor) {
-      not now.buttons.has(number)
-    } else {
-      now.buttons.get(number) == was.buttons.get(number)
+    if was.buttons.get(number) is some(landing) and not removed.has(landing.floor) {
+      now.buttons.get(number) == landing
+    } else if now.buttons.get(number) is some(added) {
+      not original.has_issued(added.floor)
     }
   }
 }
@@ -86,7 +87,9 @@ spec fn keeps_doors(original: Plan, tower: Plan, removed: [FloorId]) -> Bool {
 spec fn has_new_floors(tower: Plan, inserted: [NewFloor], original: Floors) -> Bool {
   every new in inserted {
     any floor in tower.floors.all {
-      is_made_from(floor, new, original) and has_just_doors(tower, floor.id, new.doors)
+      is_made_from(floor, new, original)
+        and has_just_doors(tower, floor.id, new.doors)
+        and has_just_buttons(tower, floor.id, new.doors)
     }
   }
 }
@@ -102,7 +105,20 @@ spec fn has_just_doors(tower: Plan, floor: FloorId, doors: [Door]) -> Bool {
   every id, car in tower.cars {
     every landing: Landing {
       if landing.floor == floor {
-        car.landings.has(landing) == doors.has(Door { car: id, side: landing.side })
+        car.landings.has(landing) == lists_door(doors, id, landing.side)
+      }
+    }
+  }
+}
+
+spec fn has_just_buttons(tower: Plan, floor: FloorId, doors: [Door]) -> Bool {
+  every id, car in tower.cars {
+    every button: ButtonNumber {
+      every landing: Landing {
+        if landing.floor == floor {
+          (car.buttons.get(button) == landing)
+            == doors.has(Door { car: id, side: landing.side, button })
+        }
       }
     }
   }
@@ -159,16 +175,30 @@ proof fn has_one_more_new_floor(
     before.floors,
   )
   require after.has_cars_of(before), after.gained_doors(id, new.doors, before)
+  require after.gained_buttons(id, new.doors, before)
   require before.floors.remembers_ids_of(original), has_new_floors(before, earlier, original)
   claim has_new_floors(after, earlier, original) and has_new_floors(after, [new], original)
 
   prove every car, _ in after.cars { before.cars.has(car) }
   prove not before.floors.has(id)
   prove has_just_doors(after, id, new.doors)
+  prove every _, car in before.cars {
+    every number: ButtonNumber { car.buttons.get(number)?.floor != id }
+  }
+
+  prove has_just_buttons(after, id, new.doors)
   prove every other in earlier {
     every floor in before.floors.all {
       if has_just_doors(before, floor.id, other.doors) {
         has_just_doors(after, floor.id, other.doors)
+      }
+    }
+  }
+
+  prove every other in earlier {
+    every floor in before.floors.all {
+      if has_just_buttons(before, floor.id, other.doors) {
+        has_just_buttons(after, floor.id, other.doors)
       }
     }
   }
