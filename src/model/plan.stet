@@ -73,11 +73,7 @@ pub fn Plan.insert_floor(edit self, new: NewFloor) -> FloorId {
   // The floor's own faults come first, so one that's sent twice is told that its height is taken.
   var floors = copy @floors
   floor = floors.insert(new.label, new.height_mm)
-  for at, door in new.doors {
-    invariant every done in new.doors[..at] { @can_add_door(done) }
-
-    @check_button_is_free(door)
-  }
+  for door in new.doors { @check_button_is_free(door) }
 
   @floors = floors
   @add_doors(floor, new.doors)
@@ -120,7 +116,6 @@ fn check_no_button_repeats(doors: [Door]) {
 
   var given = Set<(CarId, ButtonNumber)>()
   for at, door in doors {
-    invariant has_distinct_buttons(doors[..at])
     invariant every key: (CarId, ButtonNumber) {
       given.has(key) == any done in doors[..at] { done.car == key.0 and done.button == key.1 }
     }

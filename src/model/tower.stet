@@ -39,6 +39,10 @@ pub fn Alterations.applied_to(self, original: Plan) -> Plan {
 
   var plan = copy original
   remove_floors(edit plan, @removed)
+
+  // Each car still has its emergency return, so that floor is still there.
+  prove every _, car in original.cars { plan.floors.has(car.emergency_return.floor) }
+  prove every _, car in original.cars { not @removed.has(car.emergency_return.floor) }
   plan.update_floors(@updated)
   insert_floors(edit plan, @inserted)
   plan
