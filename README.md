@@ -29,7 +29,7 @@ That builds it and serves http://127.0.0.1:8080, on a development database. Else
 of copies can share a database.
 
 In a second shell with the same `ADMIN_TOKEN`, this approves and installs a building, and then adds
-a mezzanine. It expects an empty database.
+a mezzanine with a button. It expects an empty database.
 
 ```sh
 get() { curl -s "127.0.0.1:8080$2" -H "Authorization: Bearer $1" -w '\n'; }
@@ -55,14 +55,19 @@ post $aino /buildings/1/revisions '{"note": "First plan"}'
 post $riitta /buildings/1/revisions/1/review '{"verdict": "approve"}'
 post $ilkka /buildings/1/installations '{"revision": 1, "cars": [{"car": 1}]}'
 
-post $aino /buildings/1/floors '{"label": "M", "height_mm": 3000, "doors": [{"car": 1, "side": "rear"}]}'
+post $aino /buildings/1/floors '{
+  "label": "M",
+  "height_mm": 3000,
+  "doors": [{"car": 1, "side": "rear", "button": 2}]}'
 post $aino /buildings/1/revisions '{"note": "Mezzanine"}'
 post $riitta /buildings/1/revisions/2/review '{"verdict": "approve"}'
 get $ilkka /buildings/1/work
 ```
 
-The last reply shows, among its differences, that the car parks at the same floor under a new number:
+The last reply shows, among its differences, the new button, and that the car parks at the same floor
+under a new number:
 
+    {"after":{"number":2,"destination":{"stop":2,"floor":3,"label":"M","side":"rear"}}}
     "parking":{"before":{"stop":2,"floor":2,"label":"2"},"after":{"stop":3,"floor":2,"label":"2"}}
 
 ## Routes
@@ -81,7 +86,7 @@ The rest are under `/buildings/:id`.
 
 | Route | Who | Body |
 |-|-|-|
-| `POST /floors` | engineer | `label`, `height_mm`, `doors?` (each a `car` and a `side`) |
+| `POST /floors` | engineer | `label`, `height_mm`, `doors?` (each a `car`, a `side` and `button?`) |
 | `PATCH /floors` | engineer | `floors` (each an `id`, `label?` and `height_mm?`), applied together |
 | `DELETE /floors/:floor` | engineer | |
 | `POST /cars` | engineer | `name`, `landings`, `emergency_return`, `buttons?`, `parking_floor?` |
@@ -99,6 +104,10 @@ The rest are under `/buildings/:id`.
 | `GET /work`, `/installations` | anyone | |
 | `POST /installations` | installer | `revision`, `cars` (each a `car` and `from?`), `note?` |
 
+- **A new floor's door** may have a `button`, from 1 to 500, and that car's button then leads to it.
+  List a door twice to give it two. A number that's given twice for one car on a floor gets 400
+  `button_repeated`. One that the car already uses gets 409 `button_taken`, since inserting a floor
+  never redirects a button. The same goes for a copy's `insert_floors`.
 - **Tables** come with each car's `status` (`added`, `changed`, `unchanged` or `removed`) and its
   `differences`, as pairs of `before` and `after`. What's new has no `before`, and what's gone has
   no `after`. `?car=2` picks one car, and `?since=1` compares with an older approved revision.
@@ -141,7 +150,8 @@ These hold for every plan, in every call that doesn't panic.
   lists it once, with that floor's stop number and label.
 - **Destinations.** After a floor is inserted or relabeled, each of those settings leads to the same
   height and side as before.
-- **Inserting a floor** adds that floor and the doors that were asked for, and nothing else.
+- **Inserting a floor** adds that floor and the doors and buttons that were asked for, and nothing
+  else. Each new button leads to the door that it was given with.
 - **Relabeling or moving floors** changes just the labels and heights that were given, and neither
   the floors' order nor any car.
 - **Removing a floor** works exactly when no car returns to it in an emergency. It takes just that
@@ -154,9 +164,10 @@ These hold for every plan, in every call that doesn't panic.
   changes nothing. None repeats a floor's label or a car's name. Which spellings count as the same,
   and that the limits are 250 floors and 150 cars, are only tested.
 - **A copied tower** has the floors that were kept, as they were updated, the new ones with their
-  doors, and no others. It has the same cars, with the same doors and settings apart from those on
-  a removed floor. A copy that removes an emergency return is refused. One that only updates floors
-  is accepted just when that update would be. That other sound copies are accepted is only tested.
+  doors and buttons, and no others. It has the same cars, with the same doors and settings apart from
+  those on a removed or a new floor. A copy that removes an emergency return is refused. One that only
+  updates floors is accepted just when that update would be. That other sound copies are accepted is
+  only tested.
 - **Differences.** A car's status is right, and its differences have each name, stop, button,
   parking floor and emergency return that changed, once, with its own `before` and `after`, and
   nothing else. They're empty exactly when it's `unchanged`. A reply of tables has those for just
