@@ -160,9 +160,14 @@ These hold for every plan, in every call that doesn't panic.
   buttons, and a floor's last door takes the parking too. Removing the emergency door is refused.
   Adding, editing or removing a car leaves the floors and the other cars as they were.
 - **Ids.** A new floor or car never gets the id of one that was removed.
-- **Refusals.** Each of those edits is refused only for the reasons that its claims list, and then
-  changes nothing. None repeats a floor's label or a car's name. Which spellings count as the same,
-  and that the limits are 250 floors and 150 cars, are only tested.
+- **Names.** No edit repeats a floor's label or a car's name. Which spellings count as the same is
+  only tested.
+- **Refusals.** A refused edit changes nothing. A well-formed one is refused only if it:
+  - names a floor, car, door or button that isn't there
+  - updates a floor twice, or gives a new floor a button that's repeated or in use
+  - would leave a label, a car's name or a height repeated, or move a floor past another
+  - would point a setting where its car doesn't go, or remove an emergency return's landing
+  - would make too many floors or cars. That the limits are 250 and 150 is only tested.
 - **A copied tower** has the floors that were kept, as they were updated, the new ones with their
   doors and buttons, and no others. It has the same cars, with the same doors and settings apart from
   those on a removed or a new floor. A copy that removes an emergency return is refused. One that only
@@ -175,16 +180,21 @@ These hold for every plan, in every call that doesn't panic.
 - **Work.** Given the latest plan and the tables that the controllers hold, the work has just the
   right cars, each with a true status, differences and `urgent`, and the full list is in order of id.
   Making a car's changes to the table that it holds gives just the rows and settings of the latest.
-  The counts are of the cars that are due and urgent, and an urgent car is always due. Finding what
-  the controllers hold, and which buildings `GET /work` lists, are only tested.
+  The cars that are due and urgent are counted rightly, and an urgent car is always due.
 - **Reports.** Given an approved plan and what the controllers hold, a well-formed report is accepted
-  just when each car is known and each `from` is right, and an unknown car is refused first. It moves
-  just the named controllers, from what they held to the revision, or to empty if that lacks the car.
-  Saving it is only tested.
-- **Saving.** A plan's JSON reads back as the same plan. Its trip through Postgres is only tested.
+  just when each `from` is right, and each car is in that plan or has a controller that isn't empty.
+  Any other car is refused ahead of a wrong `from`. A report moves just the named controllers, from
+  what they held to the revision, or to empty if that lacks the car.
+- **Saving.** A plan's JSON reads back as the same plan.
 
-The proofs start from plans that have been loaded, and stop before a reply becomes JSON. They don't
-see what any SQL does, which edit a route asks for, or which `code` a refusal has.
+The proofs don't cover these steps, which are only tested:
+
+- **Loading and saving** anything in Postgres, which includes finding what the controllers hold.
+- **Turning a request into edits.** Adding a car with its buttons and parking takes several, and so
+  does changing several of its settings. So it isn't proved that a request does all or nothing.
+- **What `GET /work` shows,** both the buildings and their counts, which may be ones saved earlier.
+- **Writing replies:** the JSON, a refusal's `code`, the plan shown for a draft or a revision, and
+  that an edit or a copy replies with its own differences.
 
 ### Checked by the compiler, or at run time
 
