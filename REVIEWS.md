@@ -38,3 +38,39 @@ README.md or NOTES.md names each of these gaps. I tried them, and they could hur
    database, and the plan was submitted, approved and served with no warning. No edit makes one.
 6. **An admin can approve their own plan,** by issuing an engineer's token and a reviewer's. The
    revision names only those two accounts.
+
+## 2027-01-08, of 6c92d88
+
+**No bug found.** I read the service's code, and tried over HTTP what the review above didn't:
+
+- Four servers starting at once on one empty schema, with retries, pages and ended tokens passing
+  between servers.
+- Twelve engineers, reviewers and installers at once on two servers, whose connections to Postgres
+  were cut about 3,100 times. After retries, each accepted floor, revision, verdict and report was
+  saved once. All 2,541 replies of a building's work agreed with the revisions' tables, and in the end
+  `GET /work` agreed with each building's work.
+- Upgrading from the first release (6656c26), running it beside this one, and going back.
+- Callers that stall or hang up, a key used again for another building or account, and 70 edits at
+  once to a building of the largest size. The 27 that ran out of time got 503, and weren't saved.
+- Labels that look like JSON or SQL, odd ids in paths, an empty plan, and going back to an older
+  revision in a controller.
+- The largest building with each car on a different revision (1.2 s for its work), a copy that replaces
+  249 of its floors (0.6 s), and a smaller building with 3,000 revisions and reports (0.01 s a read).
+
+### For the owner to decide
+
+These go on from the six above. README.md or NOTES.md gives the rules behind 7 and 8, and neither
+mentions 9.
+
+7. **Until a building's first report, nothing is urgent, and a removed car isn't listed.** Approve
+   revision 1 with two cars, as for a building that's already in use. In revision 2, remove car 2, move
+   car 1's emergency return, and remove the floor where both returned. The work has just car 1, as
+   `added` and not urgent. Once revision 1 is reported, it has both, and both are urgent.
+8. **Deleting a car and entering it again hides that it's urgent.** An installed car returns to floor 1.
+   If an engineer moves that return and removes the door, it's urgent. If they delete the car and add it
+   under the same name without that door, the work has one `removed` and one `added`, and neither is.
+9. **An unknown query parameter is ignored, and so is a body on a route that takes none,** though an
+   unknown field in any other body gets 400. Each of these mistakes was accepted:
+   - `DELETE /floors/3?car=1` removed the floor for both cars, with their buttons and parking there.
+   - `POST /copies?revision=1` copied the draft, and its reply doesn't say which was copied.
+   - `PUT /cars/1/landings/1/rear` with `{"button": 9}` added the door, and no button.
