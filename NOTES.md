@@ -1,9 +1,7 @@
 # Notes
 
 ## Open questions
-- **Should a new floor be able to take over a button that's in use?** The ticket sets its button as
-  `PUT` would, and `PUT` replaces one. But that would break rule 2, so it gets 409 `button_taken`.
-  An engineer who means it can delete the button first, or `PUT` it afterwards.
+None.
 
 ## Rules that must always hold
 1. A car's stops are numbered 1, 2, 3… from its lowest floor up, whatever the labels say.
@@ -25,6 +23,7 @@
 12. When an insertion or a copy is accepted, each button that it asked for leads to the door that it
     was given with.
 13. A floor, its doors and its buttons are saved together or not at all.
+14. A new floor never takes over a button that's in use. It gets 409 `button_taken`.
 
 ## Other rules
 - A tower is a building of its own. Copying one makes a new building, which may gain and lose floors
