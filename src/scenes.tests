@@ -91,3 +91,33 @@ pub fn is_saved(statement: sql.Statement) -> Bool {
 pub fn send_report(installer: TestClient, body: Str) -> Reply {
   installer.post("/buildings/1/installations", body)
 }
+
+pub data Crew { engineer: TestClient, reviewer: TestClient, installer: TestClient }
+
+const four_stop_car: Str = `{"name":"A","emergency_return":{"floor":2,"side":"front"},`
+  + `"landings":[{"floor":1,"side":"front"},{"floor":2,"side":"front"},`
+  + `{"floor":3,"side":"front"},{"floor":4,"side":"front"}],`
+  + `"buttons":[{"number":1,"landing":{"floor":1,"side":"front"}},`
+  + `{"number":2,"landing":{"floor":2,"side":"front"}},`
+  + `{"number":3,"landing":{"floor":3,"side":"front"}},`
+  + `{"number":4,"landing":{"floor":4,"side":"front"}}]}`
+
+// Building 1 has a cellar, so its floors 1 to 4 are labeled -1, 1, 2 and 3. Cars 1 and 2 are named
+// A and B, and both hold revision 1.
+pub fn installed_building() -> Crew {
+  aino = hire("Aino", "engineer")
+  (riitta, ilkka) = (hire("Riitta", "reviewer"), hire("Ilkka", "installer"))
+  expect aino.post("/buildings", `{"name":"Torni"}`).status() == 201
+  for (label, height_mm) in [("-1", -3000), ("1", 0), ("2", 4000), ("3", 8000)] {
+    floor = json.object().put("label", label).put("height_mm", height_mm).finish()
+    expect aino.post("/buildings/1/floors", floor).status() == 201
+  }
+
+  for name in [`"A"`, `"B"`] {
+    expect aino.post("/buildings/1/cars", four_stop_car.replace(`"A"`, name)).status() == 201
+  }
+
+  expect give_verdict(riitta, submit_draft(aino), "approve").status() == 200
+  expect send_report(ilkka, `{"revision":1,"cars":[{"car":1},{"car":2}]}`).status() == 201
+  Crew { engineer: aino, reviewer: riitta, installer: ilkka }
+}
