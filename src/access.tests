@@ -7,7 +7,7 @@ import server/test_db
 import server/two_worlds
 import ./scenes {
   admin, building_with_a_car, car_a, give_verdict, hire, mezzanine, open_connections, roof,
-  send_report, submit_draft, test_keys, with_server,
+  send_report, submit_draft, test_keys, with_sample_ids, with_server,
 }
 
 with scenarios
@@ -48,16 +48,6 @@ const for_engineers: List<Text> = [
   "PUT /buildings/:building/cars/:car/buttons/:number",
   "DELETE /buildings/:building/cars/:car/buttons/:number",
 ]
-
-fn with_sample_ids(route: Str) -> Text {
-  route.split('/')
-    .map(part => match part {
-      ":side" => "rear"
-      ":building" | ":car" | ":floor" | ":number" => "1"
-      else => part
-    })
-    .join("/")
-}
 
 fn status_of(client: TestClient, route: Str) -> Int {
   request = with_sample_ids(route)

@@ -1,6 +1,7 @@
 import keys
-import server/scenarios { anonymous }
-import ./scenes { installed_building, test_keys, with_server }
+import server/scenarios { Reply, TestClient, anonymous, served_routes }
+import server/test_db
+import ./scenes { admin, installed_building, test_keys, with_sample_ids, with_server }
 
 with scenarios
 with Keys, keys.KeyChecks = test_keys()
@@ -51,6 +52,68 @@ test "a route's own parameters are taken, even if they're empty, and so is an em
     for body in [`{}`, " \{ }\n", ""] {
       expect aino.put(door, body).status() == 200
       expect aino.delete(door).status() == 200
+    }
+  })
+}
+
+// ## Every route, including any that's added later
+
+// These are the parameters that README.md gives.
+fn parameters_of(route: Str) -> List<Text> {
+  match route {
+    "GET /accounts" | "GET /buildings" | "GET /work" | "GET /buildings/:building/revisions" => [
+      "after", "limit",
+    ]
+    "GET /buildings/:building/installations" => ["after", "limit", "car"]
+    "GET /buildings/:building/work" => ["car"]
+    else => if route.ends_with("/tables") { ["car", "since"] } else { [] }
+  }
+}
+
+// Runs `try_route` on each route, as a caller whom it admits, and expects nothing to be saved.
+fn for_every_route(try_route: fn(TestClient, Str, Str)) {
+  with_server(() => {
+    crew = installed_building()
+    before = test_db.read_rows()
+    for (method, pattern) in served_routes() {
+      if pattern == "/healthz" { continue }
+      admitted = [crew.engineer, crew.reviewer, crew.installer, admin()].first_where(caller => {
+        caller.call(method, "{with_sample_ids(pattern)}?stray", "stray").status() != 403
+      }) else panic("nobody may call it")
+
+      try_route(admitted, method, pattern)
+    }
+
+    expect test_db.read_rows() == before
+  })
+}
+
+test "every route refuses each parameter but its own, by name" {
+  set_time_limit(2m)
+  for_every_route((caller, method, pattern) => {
+    (path, own) = (with_sample_ids(pattern), parameters_of("{method} {pattern}"))
+    allowed = own.map(name => if name == "limit" { "limit=1" } else { "{name}=" }).join("&")
+    if method == "GET" { expect caller.get("{path}?{allowed}").status() == 200 }
+
+    for name in ["after", "limit", "car", "since", "building", "name", "Car", "car_"] {
+      if own.has(name) { continue }
+      for query in ["{name}=1", "{name}=&{allowed}", "{allowed}&{name}"] {
+        refused = caller.call(method, "{path}?{query}", "")
+        expect refused.status() == 400 and refused.text_at("field") == name
+      }
+    }
+
+    for nameless in ["=1", "%ff=1", "%zz"] {
+      expect caller.call(method, "{path}?{nameless}", "").status() == 400
+    }
+  })
+}
+
+test "every route refuses a body that it has no use for" {
+  set_time_limit(2m)
+  for_every_route((caller, method, pattern) => {
+    for body in [`{"stray":1}`, `{"stray":null}`, `{}{}`, "[]", "null", "0", `""`, " ", "car=1"] {
+      expect caller.call(method, with_sample_ids(pattern), body).status() == 400
     }
   })
 }

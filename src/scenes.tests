@@ -79,6 +79,16 @@ pub fn open_connections() {
   _ = tasks.map_index(8, _ => admin().get("/accounts").status())
 }
 
+pub fn with_sample_ids(route: Str) -> Text {
+  route.split('/')
+    .map(part => match part {
+      ":side" => "rear"
+      ":building" | ":car" | ":floor" | ":number" | ":id" => "1"
+      else => part
+    })
+    .join("/")
+}
+
 // Sends a statement straight to the database, as another program could.
 pub fn is_saved(statement: sql.Statement) -> Bool {
   with db.Pool = db.new_pool(), db.Db = test_db.of_scene() {
