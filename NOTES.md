@@ -24,6 +24,7 @@ None.
     was given with.
 13. A floor, its doors and its buttons are saved together or not at all.
 14. A new floor never takes over a button that's in use. It gets 409 `button_taken`.
+15. A request with a parameter or a body that its route doesn't take changes nothing.
 
 ## Other rules
 - A tower is a building of its own. Copying one makes a new building, which may gain and lose floors
@@ -60,6 +61,7 @@ None.
 - A report for an unknown building gets `not_approved`, and its work gets `nothing_approved`.
 - A car whose emergency return has only a new height or stop number is due, but isn't urgent.
 - A `from` that's null counts as left out, and the log leaves it out.
+- On a route that takes no body, `{}` may have JSON's whitespace in or around it.
 - An account has one role, which never changes, and applies to every building.
 - An account's writes take turns, even in different buildings. Ending its token waits for those that
   are ahead, and a read that had already arrived may still be answered.

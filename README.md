@@ -130,10 +130,13 @@ The rest are under `/buildings/:id`.
   each car that it affected, including any button or parking floor that was dropped.
 - **A refusal** has an `error` in words. If a rule refused it, it has a `code` too, such as
   `emergency_return`.
+- **Input that a route doesn't take** gets 400, after any 401 or 403, and nothing is saved. That's a
+  query parameter that isn't given here, which the refusal names as its `field`, or an unknown field
+  in a body. A route with no body accepts just an empty one or `{}`. `/healthz` ignores both.
 - **A write** that's retried with the same `Idempotency-Key` header within a day is done once. The
   retry gets the first reply, or 409 `already_done` if that was over 1 MiB. The exception is asking
   for a token, which always makes a new one.
-- **A list** comes in pages. Pass its `next` as `?after=`.
+- **A list** comes in pages. Pass its `next` as `?after=`, and `?limit=` for fewer than 100 items.
 - **Limits:** 250 floors and 150 cars in a building, buttons 1 to 500 in a car, heights within 5 km
   of zero, 16 characters in a label, 100 in a name, 2,000 in a note or a comment, and 1 MiB in a body.
 
@@ -212,6 +215,7 @@ The proofs don't cover these steps, which are only tested:
   with the right one. Random edits, reviews and reports on several buildings are compared with a
   plain list of them.
 - Each route makes the right edit, and admits only its own roles.
+- Every route refuses a parameter or a body that it doesn't take, and then saves nothing.
 - No reply to an installer depends on a draft, or on a revision that isn't approved. They do see
   every building's current name.
 - No route saves anything for a token that was revoked or replaced while its request was under way.

@@ -8,6 +8,7 @@ import server/owned
 import server/row
 import server/verbs { Verbs }
 import /src/access { Admin, Bearer, Role }
+import /src/inputs { NoBody, NoQuery, OnlyPaging }
 import /src/model/names { Name }
 
 pub fn add_routes(edit router: http.Router<Bearer>) {
@@ -23,11 +24,16 @@ data NewAccount is Json { name: Name, role: Role }
 data Added is Json, Row { id: Int }
 data Account is Json, Row { id: Int, name: Text, role: Role }
 
-fn list_accounts(admin: Staff<Bearer>, paging: owned.Wanted<100>) -> Page<Account> {
+fn list_accounts(
+  admin: Staff<Bearer>,
+  _: OnlyPaging,
+  _: NoBody,
+  paging: owned.Wanted<100>,
+) -> Page<Account> {
   db.page<Account>(access.accounts(admin), "id", paging.page())
 }
 
-fn add_account(admin: Admin, edit tx: Tx, new: NewAccount) -> Created<Added> {
+fn add_account(admin: Admin, edit tx: Tx, _: NoQuery, new: NewAccount) -> Created<Added> {
   Created(row.required(tx.execute_one<Added>("""
     insert into {access.accounts_to_add(admin)} (name, role) values ({new.name}, {new.role})
     returning id
@@ -35,7 +41,7 @@ fn add_account(admin: Admin, edit tx: Tx, new: NewAccount) -> Created<Added> {
 }
 
 // The account's last token stops working.
-fn replace_token(admin: Admin, edit tx: Tx, id: Int) -> http.Response {
+fn replace_token(admin: Admin, edit tx: Tx, _: NoQuery, _: NoBody, id: Int) -> http.Response {
   token = auth.new_token()
   tx.must_change(
     "update {access.token_holders(admin)} set token_hash = {token.hash} where id = {id}"
@@ -44,6 +50,6 @@ fn replace_token(admin: Admin, edit tx: Tx, id: Int) -> http.Response {
 }
 
 // The account itself stays, as the record of who did its work.
-fn revoke_token(admin: Admin, edit tx: Tx, id: Int) {
+fn revoke_token(admin: Admin, edit tx: Tx, _: NoQuery, _: NoBody, id: Int) {
   tx.must_change("update {access.token_holders(admin)} set token_hash = null where id = {id}")
 }

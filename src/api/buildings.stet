@@ -5,6 +5,7 @@ import server/owned
 import server/verbs { Verbs }
 import /src/access { Bearer, Building, Engineer, Planner }
 import /src/drafts
+import /src/inputs { NoBody, NoQuery, OnlyPaging }
 import /src/model/names { Name }
 import /src/model/plan { Plan }
 import ./plan_view { PlanView }
@@ -18,20 +19,25 @@ pub fn add_routes(edit router: http.Router<Bearer>) {
 
 data Named is Json { name: Name }
 
-fn list_buildings(caller: SignedIn<Bearer>, paging: owned.Wanted<100>) -> Page<Building> {
+fn list_buildings(
+  caller: SignedIn<Bearer>,
+  _: OnlyPaging,
+  _: NoBody,
+  paging: owned.Wanted<100>,
+) -> Page<Building> {
   db.page<Building>(access.buildings(caller), "id", paging.page())
 }
 
-fn add_building(engineer: Engineer, edit tx: Tx, new: Named) -> Created<Building> {
+fn add_building(engineer: Engineer, edit tx: Tx, _: NoQuery, new: Named) -> Created<Building> {
   Created(drafts.add_building(edit tx, engineer, new.name, Plan()))
 }
 
-fn rename_building(engineer: Engineer, edit tx: Tx, building: Int, new: Named) {
+fn rename_building(engineer: Engineer, edit tx: Tx, _: NoQuery, building: Int, new: Named) {
   tx.must_change(
     "update {access.drafts_to_edit(engineer)} set name = {new.name} where id = {building}"
   )
 }
 
-fn show_draft(planner: Planner, edit tx: Tx, building: Int) -> PlanView {
+fn show_draft(planner: Planner, edit tx: Tx, _: NoQuery, _: NoBody, building: Int) -> PlanView {
   PlanView(drafts.load(edit tx, planner, building))
 }

@@ -6,6 +6,7 @@ import server/http { Created }
 import server/verbs { Verbs }
 import /src/access { Bearer, Engineer }
 import /src/drafts
+import /src/inputs { NoBody, NoQuery }
 import /src/model/car { ButtonNumber, CarEdit, Landing, Side }
 import /src/model/ids { CarId, FloorId }
 import /src/model/names { Name }
@@ -31,7 +32,13 @@ data WholeCar is Json {
   emergency_return: Landing,
 }
 
-fn add_car(engineer: Engineer, edit tx: Tx, building: Int, body: WholeCar) -> Created<Edited> {
+fn add_car(
+  engineer: Engineer,
+  edit tx: Tx,
+  _: NoQuery,
+  building: Int,
+  body: WholeCar,
+) -> Created<Edited> {
   numbers = Set.of(body.buttons.map(button => button.number))
   error.check(numbers.size == body.buttons.size, "A button is listed twice.", "button_repeated")
 
@@ -56,6 +63,7 @@ CarUpdate is Json { null_is_none = false }
 fn update_car(
   engineer: Engineer,
   edit tx: Tx,
+  _: NoQuery,
   building: Int,
   car: CarId,
   body: CarUpdate,
@@ -71,7 +79,14 @@ fn update_car(
   edit_car(engineer, edit tx, building, car, edits)
 }
 
-fn remove_car(engineer: Engineer, edit tx: Tx, building: Int, car: CarId) -> Edited {
+fn remove_car(
+  engineer: Engineer,
+  edit tx: Tx,
+  _: NoQuery,
+  _: NoBody,
+  building: Int,
+  car: CarId,
+) -> Edited {
   (_, affected) = drafts.change(edit tx, engineer, building, draft => draft.remove_car(car))
   Edited(affected)
 }
@@ -79,6 +94,8 @@ fn remove_car(engineer: Engineer, edit tx: Tx, building: Int, car: CarId) -> Edi
 fn add_landing(
   engineer: Engineer,
   edit tx: Tx,
+  _: NoQuery,
+  _: NoBody,
   building: Int,
   car: CarId,
   floor: FloorId,
@@ -90,6 +107,8 @@ fn add_landing(
 fn remove_landing(
   engineer: Engineer,
   edit tx: Tx,
+  _: NoQuery,
+  _: NoBody,
   building: Int,
   car: CarId,
   floor: FloorId,
@@ -101,6 +120,7 @@ fn remove_landing(
 fn set_button(
   engineer: Engineer,
   edit tx: Tx,
+  _: NoQuery,
   building: Int,
   car: CarId,
   number: ButtonNumber,
@@ -112,6 +132,8 @@ fn set_button(
 fn remove_button(
   engineer: Engineer,
   edit tx: Tx,
+  _: NoQuery,
+  _: NoBody,
   building: Int,
   car: CarId,
   number: ButtonNumber,

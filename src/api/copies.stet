@@ -7,6 +7,7 @@ import server/verbs { Verbs }
 import /src/access { Bearer, Engineer }
 import /src/drafts
 import /src/history
+import /src/inputs { NoQuery }
 import /src/model/differences { affected_sheets }
 import /src/model/floors { FloorUpdate }
 import /src/model/ids { FloorId }
@@ -29,7 +30,13 @@ data NewTower is Json {
 }
 
 // The copy has no revisions, since approving one tower says nothing about another.
-fn copy_tower(engineer: Engineer, edit tx: Tx, building: Int, new: NewTower) -> Created<Edited> {
+fn copy_tower(
+  engineer: Engineer,
+  edit tx: Tx,
+  _: NoQuery,
+  building: Int,
+  new: NewTower,
+) -> Created<Edited> {
   revisions = access.revisions_to_submit(engineer).read_only()
   original = match new.revision {
     some(number) => error.found(history.find(edit tx, revisions, building, number)).plan.value

@@ -5,6 +5,7 @@ import server/http { Created }
 import server/verbs { Verbs }
 import /src/access { Bearer, Engineer }
 import /src/drafts
+import /src/inputs { NoBody, NoQuery }
 import /src/model/floors { FloorUpdate }
 import /src/model/ids { FloorId }
 import /src/model/plan { NewFloor }
@@ -16,20 +17,39 @@ pub fn add_routes(edit router: http.Router<Bearer>) {
   router.change("DELETE /buildings/:building/floors/:floor", remove_floor)
 }
 
-fn insert_floor(engineer: Engineer, edit tx: Tx, building: Int, new: NewFloor) -> Created<Edited> {
+fn insert_floor(
+  engineer: Engineer,
+  edit tx: Tx,
+  _: NoQuery,
+  building: Int,
+  new: NewFloor,
+) -> Created<Edited> {
   (id, affected) = drafts.change(edit tx, engineer, building, draft => draft.insert_floor(new))
   Created(Edited(affected, Int(id)))
 }
 
 data FloorUpdates is Json { floors: List<FloorUpdate> }
 
-fn update_floors(engineer: Engineer, edit tx: Tx, building: Int, body: FloorUpdates) -> Edited {
+fn update_floors(
+  engineer: Engineer,
+  edit tx: Tx,
+  _: NoQuery,
+  building: Int,
+  body: FloorUpdates,
+) -> Edited {
   (_, affected) =
     drafts.change(edit tx, engineer, building, draft => draft.update_floors(body.floors))
   Edited(affected)
 }
 
-fn remove_floor(engineer: Engineer, edit tx: Tx, building: Int, floor: FloorId) -> Edited {
+fn remove_floor(
+  engineer: Engineer,
+  edit tx: Tx,
+  _: NoQuery,
+  _: NoBody,
+  building: Int,
+  floor: FloorId,
+) -> Edited {
   (_, affected) = drafts.change(edit tx, engineer, building, draft => draft.remove_floor(floor))
   Edited(affected)
 }

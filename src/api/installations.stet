@@ -7,6 +7,7 @@ import server/http { Created, SignedIn }
 import server/owned
 import server/verbs { Verbs }
 import /src/access { Bearer, Installer }
+import /src/inputs { NoBody, NoQuery, OnlyPaging }
 import /src/model/ids { CarId }
 import /src/model/report { ReportedCar }
 import /src/reports
@@ -26,6 +27,7 @@ data Numbered is Json { number: Int }
 fn report_visit(
   installer: Installer,
   edit tx: Tx,
+  _: NoQuery,
   building: Int,
   visit: Visit,
 ) -> Created<Numbered> {
@@ -51,6 +53,8 @@ data Report is Json, Row {
 fn list_reports(
   caller: SignedIn<Bearer>,
   edit tx: Tx,
+  _: OnlyPaging<Wanted>,
+  _: NoBody,
   building: Int,
   wanted: Wanted,
   paging: owned.Wanted<100>,

@@ -10,6 +10,7 @@ import server/verbs { Verbs }
 import /src/access { Bearer, Engineer, Planner, Reviewer }
 import /src/drafts
 import /src/history
+import /src/inputs { NoBody, NoQuery, OnlyPaging }
 import ./plan_view { PlanView }
 
 pub fn add_routes(edit router: http.Router<Bearer>) {
@@ -38,6 +39,8 @@ data Revision is Json, Row {
 fn list_revisions(
   planner: Planner,
   edit tx: Tx,
+  _: OnlyPaging,
+  _: NoBody,
   building: Int,
   paging: owned.Wanted<100>,
 ) -> Page<Revision> {
@@ -52,7 +55,14 @@ fn list_revisions(
   tx.page<Revision>(rows, "number desc", paging.page())
 }
 
-fn show_plan(planner: Planner, edit tx: Tx, building: Int, number: Int) -> PlanView {
+fn show_plan(
+  planner: Planner,
+  edit tx: Tx,
+  _: NoQuery,
+  _: NoBody,
+  building: Int,
+  number: Int,
+) -> PlanView {
   revision = error.found(history.find(edit tx, access.revisions(planner), building, number))
   PlanView(revision.plan.value)
 }
@@ -61,7 +71,13 @@ data Submission is Json { note: Remark = "" }
 data Standing is Json { number: Int, status: Status }
 
 // The draft's lock also makes submissions take turns, so each gets the next number.
-fn submit(engineer: Engineer, edit tx: Tx, building: Int, body: Submission) -> Created<Standing> {
+fn submit(
+  engineer: Engineer,
+  edit tx: Tx,
+  _: NoQuery,
+  building: Int,
+  body: Submission,
+) -> Created<Standing> {
   plan = drafts.lock(edit tx, engineer, building)
   revisions = access.revisions_to_submit(engineer)
   tx.execute("""
@@ -87,7 +103,14 @@ table Verdict | status: Status {
 
 data Review is Json { verdict: Verdict, comment: Remark? = none }
 
-fn review(reviewer: Reviewer, edit tx: Tx, building: Int, number: Int, body: Review) -> Standing {
+fn review(
+  reviewer: Reviewer,
+  edit tx: Tx,
+  _: NoQuery,
+  building: Int,
+  number: Int,
+  body: Review,
+) -> Standing {
   revision =
     access.revisions_to_review(reviewer).where("building_id = {building} and number = {number}")
   status = error.found(tx.one<Status>("select status from {revision} for update"))

@@ -7,6 +7,7 @@ import server/verbs { Verbs }
 import /src/access { Bearer, Planner }
 import /src/drafts
 import /src/history { Snapshot }
+import /src/inputs { NoBody, Only }
 import /src/model/controller { table_of }
 import /src/model/differences { Sheet, sheet_for, sheets }
 import /src/model/ids { CarId }
@@ -24,7 +25,14 @@ data Wanted is http.Query { car: CarId? = none, since: Int? = none }
 // The draft has no `revision`. If nothing was approved earlier, there's no `compared_with`.
 data Tables is Json { revision: Int?, compared_with: Int?, cars: List<Sheet> }
 
-fn approved_tables(_: SignedIn<Bearer>, edit tx: Tx, building: Int, wanted: Wanted) -> Tables {
+fn approved_tables(
+  _: SignedIn<Bearer>,
+  edit tx: Tx,
+  _: Only<Wanted>,
+  _: NoBody,
+  building: Int,
+  wanted: Wanted,
+) -> Tables {
   approved = history.latest(edit tx, access.approved_revisions(), building)
     else fail error.new(404, "Building {building} has no approved revision.", "nothing_approved")
   make_tables(edit tx, building, approved.number, approved.plan.value, wanted)
@@ -33,6 +41,8 @@ fn approved_tables(_: SignedIn<Bearer>, edit tx: Tx, building: Int, wanted: Want
 fn revision_tables(
   planner: Planner,
   edit tx: Tx,
+  _: Only<Wanted>,
+  _: NoBody,
   building: Int,
   number: Int,
   wanted: Wanted,
@@ -41,7 +51,14 @@ fn revision_tables(
   make_tables(edit tx, building, number, revision.plan.value, wanted)
 }
 
-fn draft_tables(planner: Planner, edit tx: Tx, building: Int, wanted: Wanted) -> Tables {
+fn draft_tables(
+  planner: Planner,
+  edit tx: Tx,
+  _: Only<Wanted>,
+  _: NoBody,
+  building: Int,
+  wanted: Wanted,
+) -> Tables {
   draft = drafts.load(edit tx, planner, building)
   make_tables(edit tx, building, none, draft, wanted)
 }

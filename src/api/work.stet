@@ -7,6 +7,7 @@ import server/http { SignedIn }
 import server/owned
 import server/verbs { Verbs }
 import /src/access { Bearer }
+import /src/inputs { NoBody, Only, OnlyPaging }
 import /src/model/ids { CarId }
 import /src/model/site { Counts, Job }
 import /src/reports
@@ -19,7 +20,14 @@ pub fn add_routes(edit router: http.Router<Bearer>) {
 data Wanted is http.Query { car: CarId? = none }
 data Work is Json { revision: Int, cars: List<Job> }
 
-fn show_work(_: SignedIn<Bearer>, edit tx: Tx, building: Int, wanted: Wanted) -> Work {
+fn show_work(
+  _: SignedIn<Bearer>,
+  edit tx: Tx,
+  _: Only<Wanted>,
+  _: NoBody,
+  building: Int,
+  wanted: Wanted,
+) -> Work {
   claim if succeeds {
     last reports.load_site returned found
       and result.revision == found.revision
@@ -49,6 +57,8 @@ data DueBuilding is Json { id: Int, name: Text, revision: Int, cars_due: Int, ca
 fn list_work(
   caller: SignedIn<Bearer>,
   edit tx: Tx,
+  _: OnlyPaging,
+  _: NoBody,
   paging: owned.Wanted<100>,
 ) -> Page<DueBuilding> {
   wanted = paging.page()
