@@ -1,8 +1,7 @@
 #!/usr/bin/env python3
-"""Times GET /work with five of the largest buildings, and 1,000 of 30 floors and 8 cars.
+"""Checks that GET /work is quick with five of the largest buildings, and 1,000 of 30 floors and 8 cars.
 
-It's slowest when nothing is due and every car holds a different revision. This needs what
-largest.py does.
+This needs what largest.py does.
 """
 import time
 from concurrent.futures import ThreadPoolExecutor
@@ -12,6 +11,7 @@ from support.service import call, hire, running_server
 
 LARGE, SMALL = range(1, 6), range(6, 1006)
 EVERY = [*LARGE, *SMALL]
+MAX_SECONDS = 0.5
 
 
 def cars_in(building):
@@ -40,7 +40,7 @@ class Crew:
     """One building's people. An account's writes take turns, so buildings don't share them."""
 
     def __init__(self, building):
-        self.path, self.cars = f"/buildings/{building}", cars_in(building)
+        self.building, self.path, self.cars = building, f"/buildings/{building}", cars_in(building)
         self.engineer, self.reviewer = hire("engineer"), hire("reviewer")
         self.installer = hire("installer")
 
@@ -62,9 +62,14 @@ class Crew:
             self.report(self.approve(), [{"car": car, "from": 1}])
         self.approve()
 
-    def relabel(self):
-        call(self.engineer, "PATCH", f"{self.path}/floors", {"floors": [{"id": 2, "label": "P"}]})
+    def relabel(self, label="P"):
+        call(self.engineer, "PATCH", f"{self.path}/floors", {"floors": [{"id": 2, "label": label}]})
         self.approve()
+
+
+def relabel_the_last(crew):
+    if crew.building == SMALL[-1]:
+        crew.relabel("Aula")
 
 
 def timed_get(token, path):
@@ -81,6 +86,7 @@ def expect_due(token, buildings, stage):
     assert due == [(building, len(cars_in(building))) for building in buildings]
     _, largest = timed_get(token, "/buildings/1/work")
     print(f"{slowest:5.2f} s for a page, and {largest:.2f} s for the largest's work, after {stage}")
+    assert slowest < MAX_SECONDS
 
 
 def main():
@@ -91,6 +97,7 @@ def main():
             (Crew.approve, EVERY),
             (Crew.install_the_first, []),
             (Crew.approve, []),
+            (relabel_the_last, SMALL[-1:]),
             (Crew.give_each_car_its_own, []),
             (Crew.relabel, EVERY),
         ]:

@@ -2,8 +2,8 @@ import keys
 import tasks
 import server/scenarios { Reply }
 import /src/scenes {
-  building_with_a_car, car_a, give_verdict, hire, mezzanine, open_connections, send_report,
-  submit_draft, test_keys, with_server,
+  Crew, building_with_a_car, car_a, give_verdict, hire, installed_building, mezzanine,
+  open_connections, quick_work, send_report, submit_draft, test_keys, with_server,
 }
 
 with scenarios
@@ -107,5 +107,19 @@ test "a report that races an approval doesn't hide the work that the approval br
     expect reported.status() == 201 and approved.status() == 200
     expect ilkka.get("/work").json_at("items")
       == `[{"id":1,"name":"Torni","revision":2,"cars_due":1,"cars_urgent":0}]`
+  })
+}
+
+test "all work stays quick after an approval that needs no visit, and after one that does" {
+  with_server(() => {
+    Crew { engineer, reviewer, installer } = installed_building()
+    expect quick_work(installer) == "[]"
+    _ = give_verdict(reviewer, submit_draft(engineer), "approve")
+    expect quick_work(installer) == "[]"
+
+    _ = engineer.patch("/buildings/1/floors", `{"floors":[{"id":2,"label":"Aula"}]}`)
+    _ = give_verdict(reviewer, submit_draft(engineer), "approve")
+    expect quick_work(installer)
+      == `[{"id":1,"name":"Torni","revision":3,"cars_due":2,"cars_urgent":0}]`
   })
 }
