@@ -6,7 +6,7 @@ import server/scenarios { Reply, TestClient }
 import ./model/ids { CarId }
 import ./model/plan { Door, NewFloor }
 import ./model/report { ReportedCar }
-import ./scenes { building_with_a_car, hire, test_keys, with_server }
+import ./scenes { building_with_a_car, hire, quick_work, test_keys, with_server }
 
 with scenarios
 with Keys, keys.KeyChecks = test_keys()
@@ -168,7 +168,7 @@ fn Team.expect_all_work(self) {
     due.push(item.put("cars_due", 1).put("cars_urgent", 0).finish())
   }
 
-  expect @installer.get("/work").json_at("items") == "[{due.join(",")}]"
+  expect quick_work(@installer) == "[{due.join(",")}]"
 }
 
 fn Team.expect_building(self, path: Str, building: ModelBuilding) {

@@ -8,7 +8,7 @@ import server/test_db
 import ./database
 import ./main as server
 import ./scenes {
-  give_verdict, hire, mezzanine, open_connections, send_report, submit_draft, test_keys,
+  give_verdict, hire, mezzanine, open_connections, quick_work, send_report, submit_draft, test_keys,
   with_server,
 }
 
@@ -38,7 +38,7 @@ fn Crew.approve_draft(self) {
 }
 
 fn Crew.work(self) -> Reply { @installer.get("/buildings/1/work") }
-fn Crew.all_work(self) -> Text { @installer.get("/work").json_at("items") }
+fn Crew.all_work(self) -> Text { quick_work(@installer) }
 fn Crew.report(self, body: Str) -> Text { outcome(send_report(@installer, body)) }
 
 // Returns a status, with a report's number or a refusal's code.
@@ -214,7 +214,7 @@ test "a building from before reports were kept starts with empty controllers" {
     inserts: [approved_before_reports],
     () => {
       ilkka = hire("Ilkka", "installer")
-      expect ilkka.get("/work").json_at("items") == just_torni(1, due: 1, urgent: 0)
+      expect quick_work(ilkka) == just_torni(1, due: 1, urgent: 0)
       expect outcome(send_report(ilkka, `{"revision":1,"cars":[{"car":1}]}`)) == "201 1"
       expect outline(ilkka.get("/buildings/1/work")) == ["1 unchanged at 1"]
     },

@@ -1,6 +1,6 @@
 import keys
 import tasks
-import server/scenarios { Reply }
+import server/scenarios { Reply, wait }
 import /src/scenes {
   Crew, building_with_a_car, car_a, give_verdict, hire, installed_building, mezzanine,
   open_connections, quick_work, send_report, submit_draft, test_keys, with_server,
@@ -105,8 +105,32 @@ test "a report that races an approval doesn't hide the work that the approval br
     )
 
     expect reported.status() == 201 and approved.status() == 200
-    expect ilkka.get("/work").json_at("items")
+    expect quick_work(ilkka)
       == `[{"id":1,"name":"Torni","revision":2,"cars_due":1,"cars_urgent":0}]`
+  })
+}
+
+test "reports and an approval that arrive at once are all counted, whichever is first" {
+  set_time_limit(2m)
+  with_server(() => {
+    Crew { engineer, reviewer, installer } = installed_building()
+    installers = [installer, hire("Iida", "installer")]
+    _ = engineer.patch("/buildings/1/floors", `{"floors":[{"id":2,"label":"Aula"}]}`)
+    _ = give_verdict(reviewer, submit_draft(engineer), "approve")
+    (pending, lead) = (submit_draft(engineer), each(-4..=8))
+    open_connections()
+    statuses = tasks.map_index(3, n => {
+      if n == 0 {
+        wait(20ms * max(lead, 0))
+        give_verdict(reviewer, pending, "approve").status()
+      } else {
+        wait(20ms * max(-lead, 0))
+        visit = `{"revision":2,"cars":[{"car":N,"from":1}]}`.replace("N", "{n}")
+        send_report(installers[n - 1], visit).status()
+      }
+    })
+
+    expect statuses == [200, 201, 201] and quick_work(installer) == "[]"
   })
 }
 
