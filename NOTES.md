@@ -25,6 +25,8 @@ None.
 13. A floor, its doors and its buttons are saved together or not at all.
 14. A new floor never takes over a button that's in use. It gets 409 `button_taken`.
 15. A request with a parameter or a body that its route doesn't take changes nothing.
+16. `GET /work` always agrees with each building's own work, even when an approval and a report arrive
+    at once, and on data that an older release saved.
 
 ## Other rules
 - A tower is a building of its own. Copying one makes a new building, which may gain and lose floors
@@ -62,6 +64,7 @@ None.
 - A car whose emergency return has only a new height or stop number is due, but isn't urgent.
 - A `from` that's null counts as left out, and the log leaves it out.
 - On a route that takes no body, `{}` may have JSON's whitespace in or around it.
+- A building's approvals and reports take turns, and each waits for its work to be counted.
 - An account has one role, which never changes, and applies to every building.
 - An account's writes take turns, even in different buildings. Ending its token waits for those that
   are ahead, and a read that had already arrived may still be answered.

@@ -26,7 +26,8 @@ It needs Postgres 14 or later, and makes its own tables.
 
 That builds it and serves http://127.0.0.1:8080, on a development database. Elsewhere, also set
 `DATABASE_URL`, and if need be `HOST`, `PORT` and `HOSTS`, the names that it answers to. Any number
-of copies can share a database.
+of copies can share a database. Before it serves, it counts the work of any building that an older
+release left, so the first start after an upgrade takes longer.
 
 In a second shell with the same `ADMIN_TOKEN`, this approves and installs a building, and then adds
 a mezzanine with a button. It expects an empty database.
@@ -195,7 +196,7 @@ The proofs don't cover these steps, which are only tested:
 - **Loading and saving** anything in Postgres, which includes finding what the controllers hold.
 - **Turning a request into edits.** Adding a car with its buttons and parking takes several, and so
   does changing several of its settings. So it isn't proved that a request does all or nothing.
-- **What `GET /work` shows,** both the buildings and their counts, which may be ones saved earlier.
+- **What `GET /work` shows,** both the buildings and their counts, which were saved earlier.
 - **Writing replies:** the JSON, a refusal's `code`, the plan shown for a draft or a revision, and
   that an edit or a copy replies with its own differences.
 
@@ -219,11 +220,13 @@ The proofs don't cover these steps, which are only tested:
 - No reply to an installer depends on a draft, or on a revision that isn't approved. They do see
   every building's current name.
 - No route saves anything for a token that was revoked or replaced while its request was under way.
+- `GET /work` agrees with each building's work without reading a plan, also after races and upgrades.
 - Generated requests to every route cause no panic.
 - Nothing is lost, half saved or done twice in races, retries and crashes.
 
 Random edits and random copies are also compared with simple models. slow/largest.py tries the
 largest building, and slow/all_work.py times `GET /work`. Both are run by hand.
 
-`GET /work` uses the counts that a building's last report saved. It has to read the plans of each
-building that has had a revision approved since, so its time depends on how many have.
+`GET /work` reads no plan, since each approval and report saves its building's counts. If an older
+release approves or reports on the same database, the answer is still right, but it's slower until
+this one is next started.

@@ -179,10 +179,10 @@ pub fn approved_revisions() -> sql.Rows<Revisions> {
   Revisions.rows().where("status = 'approved'").read_only()
 }
 
-// Makes a building's reports take turns until the commit. It locks the first approved revision,
-// which stays the first, and not the building, so that reports and edits don't wait for each other.
-// Find an approved revision before calling this, or there may be nothing to lock.
-pub fn lock_reports(edit tx: Tx, _: Installer, building: Int) {
+// Makes a building's reports and approvals take turns until the commit. It locks the first approved
+// revision, which stays the first, and not the building, so that reports and edits don't wait for
+// each other. Find or approve a revision before calling this, or there may be nothing to lock.
+pub fn lock_work(edit tx: Tx, building: Int) {
   _ = row.required(tx.one<Int>("""
     select number from {Revisions.rows()} where building_id = {building} and status = 'approved'
     order by number limit 1 for no key update
@@ -211,4 +211,6 @@ pub type Tallies {}
 Tallies is tables.Shared { name = "tally" }
 
 pub fn tallies() -> sql.Rows<Tallies> { Tallies.rows().read_only() }
-pub fn tallies_to_save(_: Installer) -> sql.Writable<Tallies, sql.Everyone> { Tallies.rows() }
+
+// The server also counts as it starts, when there's no caller.
+pub fn tallies_to_save() -> sql.Writable<Tallies, sql.Everyone> { Tallies.rows() }

@@ -122,8 +122,7 @@ pub Migrations is db.Schema {
     db_rules.on_update("installed_car_is_final", "installed_car", "false"),
     db_rules.on_delete("installed_car_is_kept", "installed_car", "false"),
 
-    // The work that a building's last report left, when `revision` was the latest approved. It's
-    // ignored once there's a later one, so an approval needn't touch it, or wait for a report.
+    // A building's work, as it was counted when `revision` was the latest approved.
     db.step(
       "create_tally",
       """
@@ -135,5 +134,8 @@ pub Migrations is db.Schema {
           foreign key (building_id, revision) references revision)
         """,
     ),
+
+    // The number of the last report that was counted, or 0. It's null if an older release counted.
+    db.step("add_tally_last_report", "alter table tally add column last_report bigint"),
   ]
 }

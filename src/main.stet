@@ -21,6 +21,7 @@ import ./api/work
 import ./database
 import ./drafts
 import ./reports
+import ./tallies
 
 // Only these write to the database, so a new route can't quietly go round a draft's lock.
 claim never uses Db.write except [
@@ -33,6 +34,7 @@ claim never uses Db.write except [
   reports.add,
   revisions.submit,
   revisions.review,
+  tallies.recount,
 ]
 
 fn add_routes(edit router: http.Router<Bearer>) {
@@ -68,6 +70,7 @@ pub fn main() {
   // A building's writers take turns on its row (drafts.stet), so none has to be run again.
   var opened = db.open_from_settings(db.all_read_committed())
   opened.migrate<database.Migrations>()
+  with Db = opened { tallies.catch_up() }
 
   // Up to four cores serve requests. They share what's created above, and the database's
   // connections.

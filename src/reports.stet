@@ -8,6 +8,7 @@ import ./history
 import ./model/ids { CarId }
 import ./model/report { Holdings, ReportedCar, transitions }
 import ./model/site { Installed, Site }
+import ./tallies
 
 data Holding is Row { car: CarId, revision: Int }
 
@@ -67,12 +68,12 @@ pub fn add(
   cars: [ReportedCar],
   note: Str,
 ) -> Int {
-  claim before load_holdings(_, of) { access.lock_reports(building: of) returned _ }
+  claim before load_holdings(_, of) { access.lock_work(building: of) returned _ }
 
   approved = history.find(edit tx, access.approved_revisions(), building, revision)
     else fail error.new(404, "The building has no such approved revision.", "not_approved")
 
-  access.lock_reports(edit tx, installer, building)
+  access.lock_work(edit tx, building)
   held = load_holdings(edit tx, building)
   made = transitions(held, revision, approved.plan.value, cars) catch refusal {
     fail refusal.error()
@@ -97,18 +98,6 @@ pub fn add(
   })
 
   _ = tx.insert_all(access.installed_cars_to_add(installer), rows)
-  save_tally(edit tx, installer, building)
+  tallies.recount(edit tx, building)
   number
-}
-
-// This spares `GET /work` from reading the building's plans until another revision is approved.
-fn save_tally(edit tx: Tx, installer: Installer, building: Int) {
-  site = load_site(edit tx, building)
-  counts = site.counts()
-  tx.execute("""
-    insert into {access.tallies_to_save(installer)} (building_id, revision, cars_due, cars_urgent)
-    values ({building}, {site.revision}, {counts.cars_due}, {counts.cars_urgent})
-    on conflict (building_id) do update
-    set revision = excluded.revision, cars_due = excluded.cars_due, cars_urgent = excluded.cars_urgent
-    """)
 }

@@ -11,6 +11,7 @@ import /src/access { Bearer, Engineer, Planner, Reviewer }
 import /src/drafts
 import /src/history
 import /src/inputs { NoBody, NoQuery, OnlyPaging }
+import /src/tallies
 import ./plan_view { PlanView }
 
 pub fn add_routes(edit router: http.Router<Bearer>) {
@@ -123,5 +124,6 @@ fn review(
     set status = {body.verdict.status}, reviewer_id = {reviewer.id}, reviewed_at = now(),
       comment = {body.comment}
     """)
+  if body.verdict == :approve { tallies.recount(edit tx, building) }
   Standing { number, status: body.verdict.status }
 }

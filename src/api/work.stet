@@ -11,6 +11,7 @@ import /src/inputs { NoBody, Only, OnlyPaging }
 import /src/model/ids { CarId }
 import /src/model/site { Counts, Job }
 import /src/reports
+import /src/tallies
 
 pub fn add_routes(edit router: http.Router<Bearer>) {
   router.query("GET /work", list_work)
@@ -47,7 +48,8 @@ fn show_work(
   Work { revision: site.revision, cars }
 }
 
-// It has counts if they were taken against `revision`, which is its latest approved one.
+// `revision` is its latest approved one. It only lacks counts if an older release that shares the
+// database has approved or reported since they were taken.
 data Candidate is Row { id: Int, name: Text, revision: Int, cars_due: Int?, cars_urgent: Int? }
 
 data DueBuilding is Json { id: Int, name: Text, revision: Int, cars_due: Int, cars_urgent: Int }
@@ -86,7 +88,9 @@ fn candidates(caller: SignedIn<Bearer>) -> sql.Rows<Candidate> {
       select number from {access.approved_revisions()}
       where building_id = listed.id order by number desc limit 1
     ) latest
-    left join {access.tallies()} on tally.building_id = listed.id and tally.revision = latest.number
+    left join lateral (
+      select cars_due, cars_urgent from {tallies.current()} where building_id = listed.id limit 1
+    ) counted on true
     where cars_due is distinct from 0
     """
 }

@@ -1,8 +1,9 @@
 import keys
 import tasks
-import server/scenarios { Reply, wait }
+import server/scenarios { Reply, TestClient, kill, start, wait }
+import server/test_db
 import /src/scenes {
-  Crew, building_with_a_car, car_a, give_verdict, hire, installed_building, mezzanine,
+  Crew, building_with_a_car, car_a, give_verdict, hire, installed_building, is_saved, mezzanine,
   open_connections, quick_work, send_report, submit_draft, test_keys, with_server,
 }
 
@@ -66,7 +67,7 @@ test "all work comes in full pages, however the buildings that are due are sprea
       _ = ilkka.post("/buildings/{id}/installations", `{"revision":1,"cars":[{"car":1}]}`)
     }
 
-    // These have to be counted again, and still aren't due.
+    // These are approved again, and still aren't due.
     for id in [3, 10] {
       _ = aino.post("/buildings/{id}/revisions", `{}`)
       _ = riitta.post("/buildings/{id}/revisions/2/review", `{"verdict":"approve"}`)
@@ -145,5 +146,53 @@ test "all work stays quick after an approval that needs no visit, and after one 
     _ = give_verdict(reviewer, submit_draft(engineer), "approve")
     expect quick_work(installer)
       == `[{"id":1,"name":"Torni","revision":3,"cars_due":2,"cars_urgent":0}]`
+  })
+}
+
+// An older release approves without counting, and counts a report by its own rules.
+test "what an older release saves beside this one is counted, and is quick after a restart" {
+  with_server(() => {
+    Crew { engineer, installer, .. } = installed_building()
+    _ = engineer.patch("/buildings/1/floors", `{"floors":[{"id":2,"label":"Aula"}]}`)
+    _ = submit_draft(engineer)
+    expect is_saved("update revision set status = 'approved', reviewer_id = 3 where number = 2")
+    expect_due_across_a_restart(installer, cars: 2)
+
+    expect is_saved("""
+      with report as (
+        insert into installation (building_id, number, revision, note, installer_id)
+        values (1, 2, 2, '', 4)
+      ), car as (insert into installed_car values (1, 2, 0, 1, 1, 2))
+      update tally set cars_due = 0
+      """)
+    expect_due_across_a_restart(installer, cars: 1)
+  })
+}
+
+fn expect_due_across_a_restart(client: TestClient, cars: Int) {
+  page = client.get("/work")
+  expect page.int_at("items.0.revision") == 2 and page.int_at("items.0.cars_due") == cars
+
+  kill()
+  start([])
+  expect quick_work(client) == page.json_at("items")
+}
+
+test "a building whose plan is damaged doesn't stop the server from starting and counting others" {
+  with_server(() => {
+    Crew { engineer, reviewer, installer } = installed_building()
+    _ = engineer.post("/buildings/1/copies", `{"name":"Twin"}`)
+    _ = engineer.post("/buildings/2/revisions", `{}`)
+    _ = reviewer.post("/buildings/2/revisions/1/review", `{"verdict":"approve"}`)
+    expect is_saved("delete from tally")
+    expect is_saved("""
+      insert into revision (building_id, number, plan, note, status, engineer_id, reviewer_id)
+      values (1, 2, '[]', '', 'approved', 2, 3)
+      """)
+
+    kill()
+    start([])
+    expect installer.get("/buildings/2/work").status() == 200
+    expect test_db.rows("select building_id, cars_due from tally") == [["2", "2"]]
   })
 }
