@@ -8,14 +8,12 @@ import server/test_db
 import ./database
 import ./main as server
 import ./scenes {
-  give_verdict, hire, mezzanine, open_connections, quick_work, send_report, submit_draft, test_keys,
-  with_server,
+  Crew, give_verdict, hire, installed_building, mezzanine, open_connections, quick_work,
+  send_report, submit_draft, test_keys, with_server,
 }
 
 with scenarios
 with Keys, keys.KeyChecks = test_keys()
-
-data Crew { engineer: TestClient, reviewer: TestClient, installer: TestClient }
 
 fn Crew.new() -> Crew {
   aino = hire("Aino", "engineer")
@@ -196,6 +194,31 @@ test "the work follows what installers report, however many revisions they skip"
   })
 }
 
+const without_the_lobby: Str = `{"name":"a","emergency_return":{"floor":3,"side":"front"},`
+  + `"landings":[{"floor":3,"side":"front"},{"floor":4,"side":"front"}]}`
+
+test "a car that's entered again without its controller's emergency return is urgent" {
+  with_server(() => {
+    crew = installed_building()
+    expect crew.engineer.delete("/buildings/1/cars/1").status() == 200
+    expect crew.engineer.post("/buildings/1/cars", without_the_lobby).int_at("id") == 3
+    crew.approve_draft()
+    expect outline(crew.work()) == ["1 removed at 1, urgent", "2 unchanged at 1", "3 added"]
+    expect crew.all_work() == just_torni(2, due: 2, urgent: 1)
+
+    lobby = "/buildings/1/cars/3/landings/2/front"
+    calm: List<Text> = ["1 removed at 1", "2 unchanged at 1", "3 added"]
+    expect crew.engineer.put(lobby, "").status() == 200
+    crew.approve_draft()
+    expect outline(crew.work()) == calm and crew.all_work() == just_torni(3, due: 2, urgent: 0)
+
+    expect crew.engineer.delete(lobby).status() == 200
+    expect crew.engineer.patch("/buildings/1/cars/3", `{"name":"C"}`).status() == 200
+    crew.approve_draft()
+    expect outline(crew.work()) == calm and crew.all_work() == just_torni(4, due: 2, urgent: 0)
+  })
+}
+
 const approved_before_reports: Sql = """
   insert into account (name, role) values ('Aino', 'engineer'), ('Riitta', 'reviewer');
   insert into building (name, draft) values ('Torni', '\{
@@ -217,6 +240,58 @@ test "a building from before reports were kept starts with empty controllers" {
       expect quick_work(ilkka) == just_torni(1, due: 1, urgent: 0)
       expect outcome(send_report(ilkka, `{"revision":1,"cars":[{"car":1}]}`)) == "201 1"
       expect outline(ilkka.get("/buildings/1/work")) == ["1 unchanged at 1"]
+    },
+  )
+}
+
+// Car 1 was entered again as car 3, and then car 2 was reported, which saved a tally with nothing
+// urgent. The draft has since gained a floor whose label has a minus sign, where another has a
+// hyphen.
+const tallied_by_an_older_rule: Sql = """
+  insert into account (name, role)
+  values ('Aino', 'engineer'), ('Riitta', 'reviewer'), ('Ilkka', 'installer');
+  insert into building (name, draft) values ('Torni', '\{
+    "floors": \{"next_id": 5, "all": [
+      \{"id": 1, "label": "-1", "height_mm": -3000}, \{"id": 2, "label": "1", "height_mm": 0},
+      \{"id": 3, "label": "2", "height_mm": 4000}, \{"id": 4, "label": "3", "height_mm": 8000}]},
+    "cars": [
+      [1, \{"name": "A", "landings": [\{"floor": 2, "side": "front"}], "buttons": [],
+        "emergency_return": \{"floor": 2, "side": "front"}}],
+      [2, \{"name": "B", "landings": [\{"floor": 2, "side": "front"}], "buttons": [],
+        "emergency_return": \{"floor": 2, "side": "front"}}]],
+    "next_car_id": 4}');
+  insert into revision (building_id, number, plan, note, status, engineer_id, reviewer_id)
+  select 1, 1, draft, '', 'approved', 2, 3 from building;
+  update building set draft = jsonb_set(draft, '\{cars,0}', '
+    [3, \{"name": "a", "landings": [\{"floor": 3, "side": "front"}], "buttons": [],
+      "emergency_return": \{"floor": 3, "side": "front"}}]');
+  insert into revision (building_id, number, plan, note, status, engineer_id, reviewer_id)
+  select 1, 2, draft, '', 'approved', 2, 3 from building;
+  insert into installation (building_id, number, revision, note, installer_id)
+  values (1, 1, 1, '', 4), (1, 2, 2, '', 4);
+  insert into installed_car (building_id, number, position, car, held_before, held_after)
+  values (1, 1, 0, 1, null, 1), (1, 1, 1, 2, null, 1), (1, 2, 0, 2, 1, 2);
+  insert into tally (building_id, revision, cars_due, cars_urgent) values (1, 2, 2, 0);
+  update building set draft = jsonb_set(
+    jsonb_insert(draft, '\{floors,all,0}', '\{"id": 5, "label": "\u{2212}1", "height_mm": -6000}'),
+    '\{floors,next_id}', '6')
+  """
+
+test "what the last release saved is still read, and its work is counted by today's rules" {
+  test_db.run(
+    server.main,
+    database.Migrations.steps[..16],
+    inserts: [tallied_by_an_older_rule],
+    () => {
+      eero = hire("Eero", "engineer")
+      expect quick_work(eero) == just_torni(2, due: 2, urgent: 1)
+      expect outline(eero.get("/buildings/1/work"))
+        == ["1 removed at 1, urgent", "2 unchanged at 2", "3 added"]
+
+      draft = eero.get("/buildings/1/draft")
+      expect draft.int_at("floors.size") == 5
+      expect draft.text_at("floors.0.label") == "\u{2212}1"
+        and draft.text_at("floors.1.label") == "-1"
     },
   )
 }
