@@ -1,9 +1,10 @@
 // The work that's left in a building: what its controllers hold, against what they should.
 import format { Flat }
 import ./car { Landing }
-import ./controller { Table, table_of }
+import ./controller { Destination, Table, table_of }
 import ./differences { Sheet, sheet_between }
 import ./ids { CarId }
+import ./names
 import ./plan { Plan }
 
 // What's in a controller that isn't empty.
@@ -90,14 +91,19 @@ fn Site.is_due(self, car: CarId) -> Bool { @controllers.get(car)?.table != table
 fn Site.is_urgent(self, car: CarId) -> Bool {
   // A car is urgent just when an emergency would send it to a door that its new table lacks.
   claim if @controllers.get(car) is some(held) and table_of(@latest, car) is some(now) {
-    sent_to = held.table.emergency_return
-    result == not any stop in now.stops {
-      stop.floor == sent_to.floor and if sent_to.side == :front { stop.front } else { stop.rear }
-    }
+    result == not opens_at(now, held.table.emergency_return)
   }
 
+  // For a removed car, that's any table under its name, and otherwise just the floor has to remain.
   claim if @controllers.get(car) is some(held) and not @latest.cars.has(car) {
-    result == every floor in @latest.floors.all { floor.id != held.table.emergency_return.floor }
+    sent_to = held.table.emergency_return
+    result
+      == ((every floor in @latest.floors.all { floor.id != sent_to.floor })
+        or any other, _ in @latest.cars {
+          table_of(@latest, other) is some(now)
+            and names.key(now.name) == names.key(held.table.name)
+            and not opens_at(now, sent_to)
+        })
   }
 
   claim if result { @controllers.has(car) and @is_due(car) }
@@ -111,5 +117,11 @@ fn Site.is_urgent(self, car: CarId) -> Bool {
   match @latest.cars.get(car) {
     some(now) => not now.landings.has(landing)
     none => not @latest.floors.has(landing.floor)
+  }
+}
+
+spec fn opens_at(now: Table, sent_to: Destination) -> Bool {
+  any stop in now.stops {
+    stop.floor == sent_to.floor and if sent_to.side == :front { stop.front } else { stop.rear }
   }
 }

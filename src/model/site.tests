@@ -1,6 +1,8 @@
+import json
+import ./car { Side }
 import ./floors { FloorUpdate }
 import ./ids { FloorId }
-import ./plan { NewFloor }
+import ./plan { NewCar, NewFloor }
 import ./samples { express, front, local, mezzanine, office, rear }
 
 // These cars hold the office's plan, in which each returns to the front of floor 2.
@@ -70,4 +72,52 @@ test "a removed car is urgent once its emergency floor is gone, even if another 
   plan.remove_floor(FloorId(2))
   _ = plan.insert_floor(NewFloor { label: "1", height_mm: 0 })
   expect urgent_cars(plan) == [local, express]
+}
+
+type OfficeFloor = Int where 1 <= it <= 4
+data Place { floor: OfficeFloor, side: Side }
+
+fn Place.landing(self) -> Landing { Landing { floor: FloorId(@floor), side: @side } }
+
+test "whatever doors a car is left with, entering it again is as urgent as editing it" (
+  return_to: Place,
+  others: List<Place>,
+) {
+  landings = ([return_to] + others).map(place => place.landing())
+  new = NewCar {
+    name: each("Local", "LOCAL", " local\u{200b}"),
+    landings,
+    emergency_return: return_to.landing(),
+  }
+
+  var edited = office(), entered = office()
+  for landing in landings { edited.edit_car(local, :add_landing(landing)) }
+  edited.edit_car(local, :set_emergency_return(new.emergency_return))
+  for landing in office().cars[local].landings {
+    if not landings.has(landing) { edited.edit_car(local, :remove_landing(landing)) }
+  }
+
+  entered.remove_car(local)
+  _ = entered.add_car(new)
+  expect urgent_cars(entered) == urgent_cars(edited)
+}
+
+test "a removed car goes by the name in its controller, whichever car has that now" {
+  var plan = office()
+  plan.remove_car(local)
+  plan.edit_car(express, :set_emergency_return(front(4)))
+  plan.edit_car(express, :remove_landing(front(2)))
+  expect urgent_cars(plan) == [express]
+
+  plan.edit_car(express, :rename("Local"))
+  expect urgent_cars(plan) == [local, express]
+}
+
+test "if a saved plan repeats a removed car's name, any of those cars can make it urgent" {
+  var plan = office()
+  plan.remove_car(local)
+  _ = plan.add_car(NewCar { name: "Local", landings: [front(2)], emergency_return: front(2) })
+  _ = plan.add_car(NewCar { name: "Twin", landings: [rear(2)], emergency_return: rear(2) })
+  expect urgent_cars(plan) == []
+  expect urgent_cars(json.decode<Plan>(json.encode(plan).replace("Twin", "local"))) == [local]
 }
