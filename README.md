@@ -115,8 +115,12 @@ The rest are under `/buildings/:id`.
 - **A building's work** has its latest approved `revision`, and `cars`: each that's in that revision
   or whose controller isn't empty, by id. They're as in the tables, but compared with the revision
   that's `installed`, which an empty controller leaves out. A car is due unless it's `unchanged`. It's
-  `urgent` if its controller's emergency return is a landing that it no longer serves, or for a
-  removed car, if that floor is gone. `?car=2` picks one car.
+  `urgent` if its controller's emergency return is a landing that it no longer serves. `?car=2`
+  picks one car.
+- **A removed car** is `urgent` if its controller's emergency floor is gone, or if the latest approved
+  revision has a car with the name that the controller holds, and that car doesn't serve the
+  controller's emergency landing. Names compare as they do for uniqueness, and the two cars stay
+  separate entries. **A car that's entered again under another name isn't recognized.**
 - **All work** lists the buildings that have a car due, each with its `id`, `name`, `revision`,
   `cars_due` and `cars_urgent`.
 - **A report** says that each named controller now holds `revision`, or is empty if that lacks its

@@ -47,7 +47,7 @@ pub fn load_site(edit tx: Tx, building: Int) -> Site {
       else panic("a controller holds a revision that has its car")
   }
 
-  Site { revision: latest.number, latest: latest.plan.value, controllers }
+  Site(latest.number, latest.plan.value, controllers)
 }
 
 data InstalledCar is Row {

@@ -20,7 +20,23 @@ pub fn Installed.of(revision: Int, plan: Plan, car: CarId) -> Installed? {
 }
 
 // `revision` is the latest that was approved, and `latest` is its plan.
-pub data Site { revision: Int, latest: Plan, controllers: Map<CarId, Installed> }
+pub type Site {
+  pub readonly revision: Int,
+  pub readonly latest: Plan,
+  pub readonly controllers: Map<CarId, Installed>,
+  // These are slow to make, and each removed car is compared with them all.
+  name_keys: Map<CarId, Text>,
+}
+  claim every id, car in @latest.cars { @name_keys.get(id) == names.key(car.name) }
+
+pub fn Site.new(revision: Int, take latest: Plan, take controllers: Map<CarId, Installed>) -> Site {
+  claim result.revision == revision
+  claim identical(result.latest, old latest) and identical(result.controllers, old controllers)
+
+  var name_keys = Map<CarId, Text>()
+  for id, car in latest.cars { name_keys[id] = names.key(car.name) }
+  Site { revision, latest, controllers, name_keys }
+}
 
 pub data Job { sheet: Flat<Sheet>, installed: Int?, urgent: Bool }
 pub data Counts { cars_due: Int, cars_urgent: Int }
@@ -94,7 +110,8 @@ fn Site.is_urgent(self, car: CarId) -> Bool {
     result == not opens_at(now, held.table.emergency_return)
   }
 
-  // For a removed car, that's any table under its name, and otherwise just the floor has to remain.
+  // A removed car is urgent just when that floor is gone, or a table under its name lacks that
+  // door.
   claim if @controllers.get(car) is some(held) and not @latest.cars.has(car) {
     sent_to = held.table.emergency_return
     result
@@ -114,10 +131,11 @@ fn Site.is_urgent(self, car: CarId) -> Bool {
     side: held.table.emergency_return.side,
   }
 
-  match @latest.cars.get(car) {
-    some(now) => not now.landings.has(landing)
-    none => not @latest.floors.has(landing.floor)
-  }
+  if @latest.cars.get(car) is some(now) { return not now.landings.has(landing) }
+
+  key = names.key(held.table.name)
+  not @latest.floors.has(landing.floor)
+    or @latest.cars.any((id, now) => @name_keys[id] == key and not now.landings.has(landing))
 }
 
 spec fn opens_at(now: Table, sent_to: Destination) -> Bool {

@@ -7,14 +7,9 @@ import ./samples { express, front, local, mezzanine, office, rear }
 
 // These cars hold the office's plan, in which each returns to the front of floor 2.
 fn site_with(installed: [CarId], latest: Plan) -> Site {
-  Site {
-    revision: 2,
-    latest,
-    controllers: Map.of(
-      installed,
-      car => (car, Installed.of(1, office(), car) else panic("no such car")),
-    ),
-  }
+  controllers =
+    Map.of(installed, car => (car, Installed.of(1, office(), car) else panic("no such car")))
+  Site(revision: 2, latest, controllers)
 }
 
 fn urgent_cars(latest: Plan) -> List<CarId> {
