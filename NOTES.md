@@ -54,6 +54,8 @@ None.
 - In a copy, a new floor may use a button number that a removed floor freed, but not one that another
   new floor gave to the same car.
 - A new floor is refused for `button_repeated` before its other faults, and `button_taken` after them.
+- A refusal gives labels and names as they're saved, so for a copy, as the draft or the revision that
+  was copied has them, even if the copy would change them. It gives no id for a floor that the copy adds.
 - Several buttons may lead to one landing, and a landing may have none.
 - A parking floor lasts until the car's last door on that floor is removed.
 - A whole car can be removed, along with its emergency return.

@@ -134,7 +134,8 @@ The rest are under `/buildings/:id`.
 - **An edit or a copy** replies with the `id` of what it added, if anything, and the differences of
   each car that it affected, including any button or parking floor that was dropped.
 - **A refusal** has an `error` in words. If a rule refused it, it has a `code` too, such as
-  `emergency_return`.
+  `emergency_return`. One of an edit or a copy gives a floor or a car that exists as
+  `floor "1" (id 2)` or `car "A" (id 1)`. Any other id is given as in `floor with id 9`.
 - **Input that a route doesn't take** gets 400, after any 401 or 403, and nothing is saved. That's a
   query parameter that isn't given here, which the refusal names as its `field`, or an unknown field
   in a body. A route with no body accepts just an empty one or `{}`. `/healthz` ignores both.
@@ -201,7 +202,7 @@ The proofs don't cover these steps, which are only tested:
 - **Turning a request into edits.** Adding a car with its buttons and parking takes several, and so
   does changing several of its settings. So it isn't proved that a request does all or nothing.
 - **What `GET /work` shows,** both the buildings and their counts, which were saved earlier.
-- **Writing replies:** the JSON, a refusal's `code`, the plan shown for a draft or a revision, and
+- **Writing replies:** the JSON, a refusal's `code` and words, the plan shown for a draft or a revision, and
   that an edit or a copy replies with its own differences.
 
 ### Checked by the compiler, or at run time

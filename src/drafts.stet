@@ -33,7 +33,7 @@ pub fn change<T: Owned>(
 ) -> (T, List<Sheet>) {
   before = lock(edit tx, engineer, building)
   var after = copy before
-  outcome = apply(edit after) catch refusal { fail refusal.error() }
+  outcome = apply(edit after) catch refusal { fail refusal.error(before) }
   affected = affected_sheets(before, after)
 
   tx.must_change("""

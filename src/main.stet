@@ -2,6 +2,8 @@
 // NOTES.md has the rules, and README.md says what checks each of them.
 
 import cores
+import error
+import json
 import keys
 import settings
 import system
@@ -20,6 +22,7 @@ import ./api/tables
 import ./api/work
 import ./database
 import ./drafts
+import ./model/refusal
 import ./reports
 import ./tallies
 
@@ -48,6 +51,12 @@ fn add_routes(edit router: http.Router<Bearer>) {
   installations.add_routes(edit router)
   work.add_routes(edit router)
   router.health("/healthz", () => true)
+}
+
+fn show_error(request: http.Request, failure: error.Error) -> http.Response {
+  words = refusal.words_of(failure) else return http.json_errors(request, failure)
+  body = json.object().put("error", words).put("code", failure.client_code())
+  http.json(failure.status, body.finish())
 }
 
 // HOSTS lists the names that the server answers to, and DATABASE_URL names the database.
@@ -81,7 +90,7 @@ pub fn main() {
         port,
         http_config,
         request => access.sign_in(request, admin_token),
-        http.json_errors,
+        show_error,
         add_routes,
       )
     }

@@ -86,7 +86,7 @@ test "the emergency return's door and floor stay until another that the car serv
     expect aino.delete("{path}/landings/2/front").text_at("code") == "emergency_return"
     expect aino.patch(path, `{"emergency_return":null}`).status() == 400
     expect aino.patch(path, `{"emergency_return":{"floor":1,"side":"rear"}}`).text_at("error")
-      == "The car has no rear door at floor 1."
+      == `The car has no rear door at floor "K" (id 1).`
 
     expect aino.patch(path, return_to_cellar).status() == 200
     expect aino.delete("/buildings/1/floors/2").status() == 200

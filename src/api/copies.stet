@@ -43,7 +43,7 @@ fn copy_tower(
     none => drafts.lock(edit tx, engineer, building)
   }
 
-  tower = new.alterations().applied_to(original) catch refusal { fail refusal.error() }
+  tower = new.alterations().applied_to(original) catch refusal { fail refusal.error(original) }
   affected = affected_sheets(original, tower)
   Created(Edited(affected, drafts.add_building(edit tx, engineer, new.name, tower).id.value))
 }

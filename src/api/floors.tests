@@ -54,7 +54,7 @@ test "a floor that asks for a button that's in use is refused, and saves nothing
     doors = `[{"car":1,"side":"front","button":4},{"car":1,"side":"rear","button":3}]`
     refused = aino.post(path, `{"label":"M","height_mm":3000,"doors":` + doors + `}`)
     expect refused.status() == 409 and refused.text_at("code") == "button_taken"
-    expect refused.text_at("error") == "Car 1's button 3 leads to another floor."
+    expect refused.text_at("error") == `Button 3 of car "A" (id 1) leads to another floor.`
     expect aino.get("/buildings/1/draft").body == draft
   })
 }

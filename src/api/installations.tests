@@ -60,9 +60,9 @@ test "a report is refused by the first rule that applies, and then nothing is sa
 
     stale = send_report(ilkka, first_visit)
     expect stale.status() == 409 and stale.text_at("code") == "stale_sheet"
-    expect stale.text_at("error") == "The controller of car 1 holds revision 1."
+    expect stale.text_at("error") == "The controller of the car with id 1 holds revision 1."
     expect send_report(ilkka, `{"revision":2,"cars":[{"car":2,"from":1}]}`).text_at("error")
-      == "The controller of car 2 is empty."
+      == "The controller of the car with id 2 is empty."
 
     expect count_saved() == (1, 1)
     longest = `{"revision":2,"cars":[{"car":2}],"note":"` + "ä".repeat(2000) + `"}`

@@ -2,7 +2,7 @@ import error
 import ./car { Landing }
 import ./floors { max_floors }
 import ./ids { CarId, FloorId }
-import ./plan { max_cars }
+import ./plan { Plan, max_cars }
 
 // Why an edit to a plan isn't allowed.
 pub type Refusal =
@@ -24,39 +24,74 @@ pub type Refusal =
   | too_many_cars
   | name_taken(CarId)
 
-pub fn Refusal.error(self) -> error.Error {
+// `saved` is the plan from before the edit or the copy, whose labels are those that the engineer
+// sees.
+pub fn Refusal.error(self, saved: Plan) -> error.Error {
   match self {
-    :unknown_floor(floor) => error.new(404, "There's no floor {Int(floor)}.", "unknown_floor")
-    :unknown_car(car) => error.new(404, "There's no car {Int(car)}.", "unknown_car")
+    :unknown_floor(floor) if saved.floors.has(floor) =>
+      refuse(404, "The copy has already removed {floor_in(saved, floor)}.", "unknown_floor")
+    :unknown_floor(floor) => refuse(404, "There's no {floor_in(saved, floor)}.", "unknown_floor")
+    :unknown_car(car) => refuse(404, "There's no {car_in(saved, car)}.", "unknown_car")
     :unknown_landing(landing) =>
-      error.new(404, "The car has no {door(landing)}.", "unknown_landing")
-    :unknown_button(number) => error.new(404, "The car has no button {number}.", "unknown_button")
+      refuse(404, "The car has no {door_in(saved, landing)}.", "unknown_landing")
+    :unknown_button(number) => refuse(404, "The car has no button {number}.", "unknown_button")
     :too_many_floors =>
-      error.conflict("A building has at most {max_floors} floors.", "too_many_floors")
-    :too_many_cars => error.conflict("A building has at most {max_cars} cars.", "too_many_cars")
-    :height_taken(floor) => error.conflict("Floor {Int(floor)} is at that height.", "height_taken")
-    :label_repeated => error.conflict("Two floors would have the same label.", "label_repeated")
+      refuse(409, "A building has at most {max_floors} floors.", "too_many_floors")
+    :too_many_cars => refuse(409, "A building has at most {max_cars} cars.", "too_many_cars")
+    :height_taken(floor) if saved.floors.has(floor) =>
+      refuse(409, "That's the height of {floor_in(saved, floor)}.", "height_taken")
+    :height_taken(_) => refuse(409, "Two new floors have the same height.", "height_taken")
+    :label_repeated => refuse(409, "Two floors would have the same label.", "label_repeated")
     :floor_repeated(floor) =>
-      error.bad_request("Floor {Int(floor)} is listed twice.", "floor_repeated")
-    :floors_reordered => error.conflict("A floor can't reach or pass another.", "floors_reordered")
+      refuse(400, "The update lists {floor_in(saved, floor)} twice.", "floor_repeated")
+    :floors_reordered => refuse(409, "A floor can't reach or pass another.", "floors_reordered")
     :button_repeated(car, number) =>
-      error.bad_request("Car {Int(car)}'s button {number} is listed twice.", "button_repeated")
+      refuse(400, "Button {number} of {car_in(saved, car)} is listed twice.", "button_repeated")
     :button_taken(car, number) =>
-      error.conflict("Car {Int(car)}'s button {number} leads to another floor.", "button_taken")
-    :name_taken(car) => error.conflict("Car {Int(car)} has that name.", "name_taken")
+      refuse(409, "Button {number} of {car_in(saved, car)} leads to another floor.", "button_taken")
+    :name_taken(car) => refuse(409, "That name is taken by {car_in(saved, car)}.", "name_taken")
     :landing_not_served(landing) =>
-      error.conflict("The car has no {door(landing)}.", "landing_not_served")
+      refuse(409, "The car has no {door_in(saved, landing)}.", "landing_not_served")
     :floor_not_served(floor) =>
-      error.conflict("The car doesn't stop at floor {Int(floor)}.", "floor_not_served")
-    :emergency_landing(landing) => error.conflict(
-      "The {door(landing)} is the car's emergency return. Name another landing that it serves first.",
+      refuse(409, "The car doesn't stop at {floor_in(saved, floor)}.", "floor_not_served")
+    :emergency_landing(landing) => refuse(
+      409,
+      "The {door_in(saved, landing)} is the car's emergency return. "
+        + "Name another landing that it serves first.",
       "emergency_return",
     )
-    :emergency_floor(floor, car) => error.conflict(
-      "Floor {Int(floor)} is car {Int(car)}'s emergency return. Name another that it serves first.",
+    :emergency_floor(floor, car) => refuse(
+      409,
+      "The emergency return of {car_in(saved, car)} is at {floor_in(saved, floor)}. "
+        + "Name another that it serves first.",
       "emergency_return",
     )
   }
 }
 
-fn door(landing: Landing) -> error.Sentence { "{landing.side} door at floor {Int(landing.floor)}" }
+// Labels and names are often numbers, so an id is never given bare.
+fn floor_in(plan: Plan, id: FloorId) -> Text {
+  floor = plan.floors.all.first_where(floor => floor.id == id) else return "floor with id {Int(id)}"
+  "floor \"{floor.label}\" (id {Int(id)})"
+}
+
+fn car_in(plan: Plan, id: CarId) -> Text {
+  car = plan.cars.get(id) else return "car with id {Int(id)}"
+  "car \"{car.name}\" (id {Int(id)})"
+}
+
+fn door_in(plan: Plan, landing: Landing) -> Text {
+  "{landing.side} door at {floor_in(plan, landing.floor)}"
+}
+
+// An error's own message may be logged, and so can't have people's text in it. The words go beside
+// it.
+fn refuse(status: u16, words: Str, code: error.Sentence) -> error.Error {
+  error.with_sentence(error.new(status, code: code), `{words}`, [("words", words)])
+}
+
+// Returns none unless the error is a Refusal's.
+pub fn words_of(failure: error.Error) -> Text? {
+  (_, values) = try failure.sentence()
+  values.first_where(((name, _)) => name == "words")?.1
+}

@@ -70,12 +70,14 @@ pub fn ReportRefusal.error(self) -> error.Error {
   match self {
     :unknown_car(car) => error.new(
       404,
-      "Car {Int(car)} isn't in that revision, and its controller is empty.",
+      "The car with id {Int(car)} isn't in that revision, and its controller is empty.",
       "unknown_car",
     )
-    :stale_sheet(car, some(held)) =>
-      error.conflict("The controller of car {Int(car)} holds revision {held}.", "stale_sheet")
+    :stale_sheet(car, some(held)) => error.conflict(
+      "The controller of the car with id {Int(car)} holds revision {held}.",
+      "stale_sheet",
+    )
     :stale_sheet(car, none) =>
-      error.conflict("The controller of car {Int(car)} is empty.", "stale_sheet")
+      error.conflict("The controller of the car with id {Int(car)} is empty.", "stale_sheet")
   }
 }
