@@ -2,7 +2,8 @@ import keys
 import tasks
 import server/scenarios { TestClient, kill, start }
 import /src/scenes {
-  building_with_a_car, building_with_floors, hire, open_connections, roof, test_keys, with_server,
+  building_with_a_car, building_with_floors, hire, installed_building, open_connections, roof,
+  test_keys, with_server,
 }
 import ./plan_view { PlanView }
 
@@ -44,6 +45,21 @@ test "a refused edit says why, and saves nothing" {
     passing = `{"floors":[{"id":1,"label":"P"},{"id":2,"height_mm":7000}]}`
     expect aino.patch(path, passing).text_at("code") == "floors_reordered"
     expect labels(aino) == "K 1 2"
+  })
+}
+
+test "a minus sign or a dash repeats a label with a hyphen, and is shown as it was typed" {
+  with_server(() => {
+    aino = installed_building().engineer
+    for label in [`\u22121`, `\u20111`, `\u20131`] {
+      refused = aino.post(path, `{"height_mm":-6000,"label":"` + label + `"}`)
+      expect refused.status() == 409 and refused.text_at("code") == "label_repeated"
+    }
+
+    expect aino.patch(path, `{"floors":[{"id":1,"label":"\u22121"}]}`).status() == 200
+    expect labels(aino) == "\u{2212}1 1 2 3"
+    expect aino.patch(path, `{"floors":[{"id":1,"label":"-1"}]}`).status() == 200
+    expect labels(aino) == "-1 1 2 3"
   })
 }
 
