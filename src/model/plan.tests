@@ -121,12 +121,23 @@ table Letter   | text: Str {
   in_two_parts | "A\u{308}"
 }
 
-// One way to write "Ä 1".
-data Spelling { letter: Letter, gap: Gap, margin: Gap?, hidden: [Invisible; 3] }
+table Dash        | text: Str {
+  hyphen_minus    | "-"
+  hyphen          | "\u{2010}"
+  no_break_hyphen | "\u{2011}"
+  figure_dash     | "\u{2012}"
+  en_dash         | "\u{2013}"
+  em_dash         | "\u{2014}"
+  horizontal_bar  | "\u{2015}"
+  minus_sign      | "\u{2212}"
+}
+
+// One way to write "Ä -1".
+data Spelling { letter: Letter, gap: Gap, dash: Dash, margin: Gap?, hidden: [Invisible; 3] }
 
 fn Spelling.written(self) -> Text {
   [first, middle, last] = arrays.map(@hidden, invisible => invisible.text)
-  "{first}{@letter.text}{middle}{@gap.text}1{@margin?.text else ""}{last}"
+  "{first}{@letter.text}{middle}{@gap.text}{@dash.text}1{@margin?.text else ""}{last}"
 }
 
 test "no edit gives two floors or two cars names that read the same" (
@@ -144,7 +155,7 @@ test "no edit gives two floors or two cars names that read the same" (
   twin_car = NewCar { name: twin, landings: [front(1)], emergency_return: front(1) }
   expect plan.add_car(twin_car) fails :name_taken(_)
 
-  for different in ["A 1", "Ä1", "Ä-1", "Ä 11"] {
+  for different in ["A -1", "Ä-1", "Ä--1", "Ä -11", "Ä 1", "Ä --1", "Ä \u{2016}1", "Ä \u{2213}1"] {
     plan.update_floors([FloorUpdate { id: FloorId(2), label: different }])
     plan.edit_car(express, :rename(different))
   }
@@ -176,4 +187,17 @@ test "a saved plan that repeats a label is still read, and relabeling mends it" 
   expect plan.insert_floor(mezzanine()) fails :label_repeated
   plan.update_floors([FloorUpdate { id: FloorId(1), label: "K" }])
   expect plan == office()
+}
+
+test "a saved plan that has two spellings of a dash is one that repeats a label and a name" {
+  saved = json.encode(office())
+    .replace(`"label":"K"`, `"label":"-1"`)
+    .replace(`"label":"1"`, `"label":"\u22121"`)
+  var plan = json.decode<Plan>(saved.replace("Local", "A-1").replace("Express", `A\u20131`))
+  expect plan.insert_floor(mezzanine()) fails :label_repeated
+  expect plan.update_floors([FloorUpdate { id: FloorId(4), label: "R" }]) fails :label_repeated
+  plan.edit_car(express, :clear_parking)
+
+  plan.update_floors([FloorUpdate { id: FloorId(1), label: "-2" }])
+  expect plan.insert_floor(mezzanine()) == FloorId(5)
 }
