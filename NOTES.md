@@ -27,6 +27,7 @@ None.
 15. A request with a parameter or a body that its route doesn't take changes nothing.
 16. `GET /work` always agrees with each building's own work, even when an approval and a report arrive
     at once, and on data that an older release saved.
+17. Every plan that an older release could read can still be read.
 
 ## Other rules
 - A tower is a building of its own. Copying one makes a new building, which may gain and lose floors
@@ -43,8 +44,8 @@ None.
 - A saved plan that repeats a label or a car's name can still be read, submitted and approved, though
   no edit makes one.
 - A building's floor labels are unique, and so are its cars' names, ignoring case, invisible
-  characters, spaces at the ends, and the kind and number of spaces between words. Buildings' names
-  needn't be.
+  characters, the kind of dash, spaces at the ends, and the kind and number of spaces between words.
+  Buildings' names needn't be.
 - While a saved plan repeats a label, no floor can be inserted, and an update of its floors or a copy
   has to make the labels differ.
 - No two floors have the same height, and a change of height can't take a floor past another.

@@ -109,6 +109,9 @@ The rest are under `/buildings/:id`.
   List a door twice to give it two. A number that's given twice for one car on a floor gets 400
   `button_repeated`. One that the car already uses gets 409 `button_taken`, since inserting a floor
   never redirects a button. The same goes for a copy's `insert_floors`.
+- **Labels and cars' names** can't repeat in a building. In comparing them, the hyphen, U+2010 to
+  U+2015 and the minus sign U+2212 count as one character. Each is kept and shown as it was typed.
+  **Other look-alikes aren't caught,** such as a Latin and a Cyrillic K.
 - **Tables** come with each car's `status` (`added`, `changed`, `unchanged` or `removed`) and its
   `differences`, as pairs of `before` and `after`. What's new has no `before`, and what's gone has
   no `after`. `?car=2` picks one car, and `?since=1` compares with an older approved revision.

@@ -10,12 +10,13 @@ fn is_legible(text: Str, max_chars: Int) -> Bool {
     and text.chars.any(char => not char.is_space() and not unicode.is_default_ignorable(char))
 }
 
-// Names that read the same have the same key, whatever their case, their kinds of space and their
-// invisible characters.
+// Names that read the same have the same key, whatever their case, their kinds of space and dash,
+// and their invisible characters.
 pub fn key(name: Str) -> Text {
   var visible = ""
   for char in name.chars {
-    if not unicode.is_default_ignorable(char) { visible.push_char(char) }
+    if unicode.is_default_ignorable(char) { continue }
+    visible.push_char(if char is '\u{2010}'..='\u{2015}' | '\u{2212}' { '-' } else { char })
   }
 
   unicode.name_key(unicode.words(visible).join(" "))
