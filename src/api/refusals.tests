@@ -1,3 +1,4 @@
+import json
 import keys
 import server/scenarios { Reply }
 import /src/scenes { installed_building, send_report, test_keys, with_server }
@@ -51,5 +52,17 @@ test "a refused copy names floors as the plan that was copied has them" {
     ] {
       expect said(aino.post("/buildings/1/copies", `{"name":"B",` + fields + "}")) == expected
     }
+  })
+}
+
+test "the longest label and name are given whole" {
+  with_server(() => {
+    aino = installed_building().engineer
+    (label, name) = ("𐍈".repeat(16), "𐍈".repeat(100))
+    _ = aino.patch("/buildings/1/floors", `{"floors":[{"id":2,"label":"` + label + `"}]}`)
+    _ = aino.patch("/buildings/1/cars/1", json.object().put("name", name).finish())
+    expect aino.delete("/buildings/1/floors/2").text_at("error")
+      == "The emergency return of car \"{name}\" (id 1) is at floor \"{label}\" (id 2). "
+        + "Name another that it serves first."
   })
 }
