@@ -39,8 +39,7 @@ None.
 - A floor with a front and a rear door is one stop.
 - The admin is trusted, and can issue a token for any account.
 - Installers see the name of a building that has nothing approved, and no more.
-- A label may be in any script, so a Latin and a Cyrillic K are two labels, and a blank braille cell
-  counts as visible.
+- A label may be in any script, and a blank braille cell counts as visible.
 - A saved plan that repeats a label or a car's name can still be read, submitted and approved, though
   no edit makes one.
 - A building's floor labels are unique, and so are its cars' names, ignoring case, invisible
@@ -56,7 +55,8 @@ None.
   new floor gave to the same car.
 - A new floor is refused for `button_repeated` before its other faults, and `button_taken` after them.
 - A refusal gives labels and names as they're saved, so for a copy, as the draft or the revision that
-  was copied has them, even if the copy would change them. It gives no id for a floor that the copy adds.
+  was copied has them, even if the copy would change them. It gives no id for a floor that the copy
+  would add.
 - Several buttons may lead to one landing, and a landing may have none.
 - A parking floor lasts until the car's last door on that floor is removed.
 - A whole car can be removed, along with its emergency return.

@@ -192,7 +192,8 @@ These hold for every plan, in every call that doesn't panic.
 - **Work.** Given the latest plan and the tables that the controllers hold, the work has just the
   right cars, each with a true status, differences and `urgent`, and the full list is in order of id.
   Making a car's changes to the table that it holds gives just the rows and settings of the latest.
-  The cars that are due and urgent are counted rightly, and an urgent car is always due.
+  The cars that are due and urgent are counted rightly, and an urgent car is always due. Which
+  spellings count as a removed car's name is only tested.
 - **Reports.** Given an approved plan and what the controllers hold, a well-formed report is accepted
   just when each `from` is right, and each car is in that plan or has a controller that isn't empty.
   Any other car is refused ahead of a wrong `from`. A report moves just the named controllers, from
@@ -205,8 +206,8 @@ The proofs don't cover these steps, which are only tested:
 - **Turning a request into edits.** Adding a car with its buttons and parking takes several, and so
   does changing several of its settings. So it isn't proved that a request does all or nothing.
 - **What `GET /work` shows,** both the buildings and their counts, which were saved earlier.
-- **Writing replies:** the JSON, a refusal's `code` and words, the plan shown for a draft or a revision, and
-  that an edit or a copy replies with its own differences.
+- **Writing replies:** the JSON, a refusal's `code` and words, the plan shown for a draft or a
+  revision, and that an edit or a copy replies with its own differences.
 
 ### Checked by the compiler, or at run time
 
@@ -233,7 +234,8 @@ The proofs don't cover these steps, which are only tested:
 - Nothing is lost, half saved or done twice in races, retries and crashes.
 
 Random edits and random copies are also compared with simple models. slow/largest.py tries the
-largest building, and slow/all_work.py times `GET /work`. Both are run by hand.
+largest building, and slow/all_work.py checks that a page of `GET /work` takes under half a second
+among 1,005 buildings. Both are run by hand.
 
 `GET /work` reads no plan, since each approval and report saves its building's counts. If an older
 release approves or reports on the same database, the answer is still right, but it's slower until

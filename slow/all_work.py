@@ -1,5 +1,5 @@
 #!/usr/bin/env python3
-"""Checks that GET /work is quick with five of the largest buildings, and 1,000 of 30 floors and 8 cars.
+"""Checks GET /work's speed with five of the largest buildings, and 1,000 of 30 floors and 8 cars.
 
 This needs what largest.py does.
 """
