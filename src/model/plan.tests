@@ -1,4 +1,3 @@
-import arrays
 import ./samples { express, front, local, mezzanine, office, rear }
 
 test "a new floor gets just the doors that were asked for" {
@@ -136,8 +135,9 @@ table Dash        | text: Str {
 data Spelling { letter: Letter, gap: Gap, dash: Dash, margin: Gap?, hidden: [Invisible; 3] }
 
 fn Spelling.written(self) -> Text {
-  [first, middle, last] = arrays.map(@hidden, invisible => invisible.text)
-  "{first}{@letter.text}{middle}{@gap.text}{@dash.text}1{@margin?.text else ""}{last}"
+  [first, middle, last] = @hidden
+  number = "{@dash.text}1{@margin?.text else ""}"
+  "{first.text}{@letter.text}{middle.text}{@gap.text}{number}{last.text}"
 }
 
 test "no edit gives two floors or two cars names that read the same" (
