@@ -1,7 +1,10 @@
 import keys
-import server/scenarios { Reply, TestClient, anonymous, served_routes }
+import server/scenarios { Reply, TestClient, anonymous, close, served_routes, write }
 import server/test_db
-import ./scenes { admin, installed_building, test_keys, with_sample_ids, with_server }
+import ./scenes {
+  Crew, admin, give_verdict, hire, installed_building, send_report, submit_draft, test_keys,
+  with_sample_ids, with_server,
+}
 
 with scenarios
 with Keys, keys.KeyChecks = test_keys()
@@ -53,6 +56,97 @@ test "a route's own parameters are taken, even if they're empty, and so is an em
       expect aino.put(door, body).status() == 200
       expect aino.delete(door).status() == 200
     }
+  })
+}
+
+// ## Bodies that are too large
+
+// This is the limit that README.md gives.
+const largest_body = 1_048_576
+
+fn too_large(body: Str) -> Text { body.pad_end(largest_body + 1) }
+
+fn is_too_large(reply: Reply) -> Bool {
+  reply.status() == 413 and reply.body == `{"error":"the request is too large"}`
+}
+
+// An announced body is never sent: the caller only gives its size, and waits for 100 Continue.
+type Sending = whole | in_chunks | announced
+
+fn send_body(caller: TestClient, method: Str, path: Str, body: Str, sending: Sending) -> Reply {
+  var request = "{method} {path} HTTP/1.1\r\nhost: 127.0.0.1\r\ncontent-type: application/json\r\n"
+  for (name, value) in caller.headers { request.add("{name}: {value}\r\n") }
+  match sending {
+    :whole => return caller.call(method, path, body)
+    :announced => request.add("content-length: {body.size}\r\nexpect: 100-continue\r\n\r\n")
+    :in_chunks => {
+      request.add("transfer-encoding: chunked\r\n\r\n")
+      for chunk in body.bytes.chunks(60_000) {
+        request.add("{chunk.size.hex(1)}\r\n{chunk.utf8_lossy()}\r\n")
+      }
+
+      request.add("0\r\n\r\n")
+    }
+  }
+
+  replies = write("raw", request, 5s)
+  close("raw")
+  expect replies.size == 1
+  replies[0]
+}
+
+// Building 1 has one floor and one car. Revision 1 is approved, and revision 2 is pending.
+fn building_under_review() -> Crew {
+  aino = hire("Aino", "engineer")
+  (riitta, ilkka) = (hire("Riitta", "reviewer"), hire("Ilkka", "installer"))
+  car = `{"name":"A","landings":[{"floor":1,"side":"front"}],`
+    + `"emergency_return":{"floor":1,"side":"front"}}`
+  expect aino.post("/buildings", `{"name":"Torni"}`).status() == 201
+  expect aino.post("/buildings/1/floors", `{"label":"Aula","height_mm":0}`).status() == 201
+  expect aino.post("/buildings/1/cars", car).status() == 201
+  expect give_verdict(riitta, submit_draft(aino), "approve").status() == 200
+  expect submit_draft(aino) == 2
+  Crew { engineer: aino, reviewer: riitta, installer: ilkka }
+}
+
+test "a write that's too large gets 413, and saves nothing" {
+  with_server(() => {
+    crew = building_under_review()
+    aino = crew.engineer
+
+    floor = `{"label": "2", "height_mm": 4000}`
+    expect is_too_large(aino.post("/buildings/1/floors", too_large(floor)))
+    expect aino.get("/buildings/1/draft").int_at("floors.size") == 1
+    added = aino.post("/buildings/1/floors", floor.pad_end(largest_body))
+    expect added.status() == 201 and added.int_at("id") == 2
+
+    before = test_db.read_rows()
+    for refused in [
+      admin().post("/accounts", too_large(`{"name": "Eero", "role": "engineer"}`)),
+      admin().call("DELETE", "/accounts/2/token", too_large(`{}`)),
+      crew.reviewer.post("/buildings/1/revisions/2/review", too_large(`{"verdict": "approve"}`)),
+      send_report(crew.installer, too_large(`{"revision": 1, "cars": [{"car": 1}]}`)),
+      aino.call("DELETE", "/buildings/1/floors/2", too_large(`{}`)),
+      send_body(aino, "PATCH", "/buildings/1", too_large(`{"name": "B"}`), :in_chunks),
+      send_body(aino, "PATCH", "/buildings/1", too_large(`{"name": "B"}`), :announced),
+    ] {
+      expect is_too_large(refused)
+    }
+
+    expect test_db.read_rows() == before
+
+    keyed = aino.with_header("idempotency-key", "twin")
+    expect is_too_large(keyed.post("/buildings/1/copies", too_large(`{"name": "B"}`)))
+    twin = keyed.post("/buildings/1/copies", `{"name": "B"}`)
+    expect twin.status() == 201 and twin.int_at("id") == 2
+    again = keyed.post("/buildings/1/copies", `{"name": "B"}`)
+    expect again.status() == 201 and again.body == twin.body
+    expect aino.get("/buildings").int_at("items.size") == 2
+
+    expect anonymous().post("/buildings/1/floors", too_large(floor)).status() == 401
+    expect crew.installer.post("/buildings/1/floors", too_large(floor)).status() == 403
+    expect admin().delete("/accounts/2/token").status() == 204
+    expect aino.post("/buildings/1/floors", too_large(floor)).status() == 401
   })
 }
 
