@@ -1,6 +1,7 @@
 import keys
 import server/scenarios { Reply, TestClient, anonymous, close, served_routes, write }
 import server/test_db
+import ./access { Role }
 import ./scenes {
   Crew, admin, give_verdict, hire, installed_building, send_report, submit_draft, test_keys,
   with_sample_ids, with_server,
@@ -74,25 +75,34 @@ fn is_too_large(reply: Reply) -> Bool {
 type Sending = whole | in_chunks | announced
 
 fn send_body(caller: TestClient, method: Str, path: Str, body: Str, sending: Sending) -> Reply {
-  var request = "{method} {path} HTTP/1.1\r\nhost: 127.0.0.1\r\ncontent-type: application/json\r\n"
-  for (name, value) in caller.headers { request.add("{name}: {value}\r\n") }
-  match sending {
+  request = match sending {
     :whole => return caller.call(method, path, body)
-    :announced => request.add("content-length: {body.size}\r\nexpect: 100-continue\r\n\r\n")
-    :in_chunks => {
-      request.add("transfer-encoding: chunked\r\n\r\n")
-      for chunk in body.bytes.chunks(60_000) {
-        request.add("{chunk.size.hex(1)}\r\n{chunk.utf8_lossy()}\r\n")
-      }
-
-      request.add("0\r\n\r\n")
-    }
+    :in_chunks => head_of(caller, method, path, chunked) + chunks_of(body)
+    :announced =>
+      head_of(caller, method, path, "content-length: {body.size}\r\nexpect: 100-continue")
   }
 
   replies = write("raw", request, 5s)
   close("raw")
   expect replies.size == 1
   replies[0]
+}
+
+const chunked: Str = "transfer-encoding: chunked"
+
+fn head_of(caller: TestClient, method: Str, path: Str, framing: Str) -> Text {
+  var head = "{method} {path} HTTP/1.1\r\nhost: 127.0.0.1\r\ncontent-type: application/json\r\n"
+  for (name, value) in caller.headers { head.add("{name}: {value}\r\n") }
+  "{head}{framing}\r\n\r\n"
+}
+
+fn chunks_of(body: Str) -> Text {
+  var sent = ""
+  for chunk in body.bytes.chunks(60_000) {
+    sent.add("{chunk.size.hex(1)}\r\n{chunk.utf8_lossy()}\r\n")
+  }
+
+  sent + "0\r\n\r\n"
 }
 
 // Building 1 has one floor and one car. Revision 1 is approved, and revision 2 is pending.
@@ -209,5 +219,55 @@ test "every route refuses a body that it has no use for" {
     for body in [`{"stray":1}`, `{"stray":null}`, `{}{}`, "[]", "null", "0", `""`, " ", "car=1"] {
       expect caller.call(method, with_sample_ids(pattern), body).status() == 400
     }
+  })
+}
+
+test "every route reads a body up to the limit, and refuses a larger one however it's sent" {
+  set_time_limit(2m)
+  for_every_route((caller, method, pattern) => {
+    (path, stray) = (with_sample_ids(pattern), `{"stray":1}`)
+    keyed = caller.with_header("idempotency-key", "first")
+    for sending in Sending.all {
+      expect is_too_large(send_body(keyed, method, path, too_large(stray), sending))
+    }
+
+    if_small = caller.call(method, path, stray)
+    for sending in [Sending.whole, Sending.in_chunks] {
+      at_limit = send_body(caller, method, path, stray.pad_end(largest_body), sending)
+      expect at_limit.status() == 400 and at_limit.body == if_small.body
+    }
+  })
+}
+
+test "every route refuses a caller ahead of a body that's too large" {
+  set_time_limit(2m)
+  with_server(() => {
+    revoked = hire("Eero", "engineer")
+    expect admin().delete("/accounts/2/token").status() == 204
+    callers = [anonymous(), revoked, admin()] + Role.all.map(role => hire(role.name, role.name))
+    body = too_large(`{}`)
+    for (method, pattern) in served_routes() {
+      if pattern == "/healthz" { continue }
+      path = "{with_sample_ids(pattern)}?stray"
+      for caller in callers {
+        if_small = caller.call(method, path, `{}`)
+        refused = send_body(caller, method, path, body, :announced)
+        if if_small.status() is 401 | 403 {
+          expect refused.status() == if_small.status() and refused.body == if_small.body
+        } else {
+          expect is_too_large(refused)
+        }
+      }
+    }
+  })
+}
+
+test "a token that ends while too large a body is arriving gets 401" {
+  with_server(() => {
+    aino = hire("Aino", "engineer")
+    expect write("raw", head_of(aino, "POST", "/buildings", chunked) + "1\r\n \r\n", 1s)[0].end
+      is :gave_up
+    expect admin().call(each("DELETE", "POST"), "/accounts/2/token", "").status() is 201 | 204
+    expect write("raw", chunks_of(too_large(`{}`)), 5s)[0].status() == 401
   })
 }
