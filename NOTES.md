@@ -28,6 +28,7 @@ None.
 16. `GET /work` always agrees with each building's own work, even when an approval and a report arrive
     at once, and on data that an older release saved.
 17. Every plan that an older release could read can still be read.
+18. A request that's too large changes nothing, and is never answered as a failure of the service.
 
 ## Other rules
 - A tower is a building of its own. Copying one makes a new building, which may gain and lose floors

@@ -148,6 +148,8 @@ The rest are under `/buildings/:id`.
 - **A list** comes in pages. Pass its `next` as `?after=`, and `?limit=` for fewer than 100 items.
 - **Limits:** 250 floors and 150 cars in a building, buttons 1 to 500 in a car, heights within 5 km
   of zero, 16 characters in a label, 100 in a name, 2,000 in a note or a comment, and 1 MiB in a body.
+  A body of more than 1,048,576 bytes gets 413, with the `error` "the request is too large", after any
+  401 or 403. Nothing is saved, and its `Idempotency-Key` can still be used for a smaller one.
 
 ## What's checked, and how
 
@@ -226,6 +228,8 @@ The proofs don't cover these steps, which are only tested:
   plain list of them.
 - Each route makes the right edit, and admits only its own roles.
 - Every route refuses a parameter or a body that it doesn't take, and then saves nothing.
+- Every route but `/healthz` reads a body of 1 MiB. It gives 413 for a larger one, whether that's sent
+  whole, sent in chunks or only announced, and then saves nothing.
 - No reply to an installer depends on a draft, or on a revision that isn't approved. They do see
   every building's current name.
 - No route saves anything for a token that was revoked or replaced while its request was under way.

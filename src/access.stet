@@ -55,13 +55,23 @@ pub fn sign_in(request: http.SignInRequest, admin_token: keys.Key) -> auth.SignI
 // A token can end between signing in and saving, so each caller who may write is admitted through
 // this. Revoking or replacing the token then has to wait for the commit. The lock isn't a shared
 // one, because overlapping requests could hold that for good.
+//
+// The library also admits a caller before it refuses too large a body, in a read-only transaction.
+// That can't take a lock, and needs none, since it can't save.
 fn hold_token(edit tx: Tx, bearer: Bearer) {
-  holder = tx.one<Int>("""
-    select id from {Accounts.rows()}
-    where id = {bearer.account} and token_hash is not distinct from {bearer.token_hash}
-    for no key update
-    """)
+  holders = Accounts.rows()
+    .where("id = {bearer.account} and token_hash is not distinct from {bearer.token_hash}")
+  holder = if is_read_only(edit tx) {
+    tx.one<Int>("select id from {holders}")
+  } else {
+    tx.one<Int>("select id from {holders} for no key update")
+  }
+
   if holder is none { fail error.new(401, "The token was revoked or replaced.") }
+}
+
+fn is_read_only(edit tx: Tx) -> Bool {
+  row.required(tx.one<Bool>("select current_setting('transaction_read_only') = 'on'"))
 }
 
 pub check Admin {}
