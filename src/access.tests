@@ -5,9 +5,10 @@ import server/request_search
 import server/scenarios { Reply, TestClient, anonymous, served_routes, wait }
 import server/test_db
 import server/two_worlds
+import ./model/samples { rear }
 import ./scenes {
-  admin, building_with_a_car, car_a, give_verdict, hire, mezzanine, open_connections, roof,
-  send_report, submit_draft, test_keys, with_sample_ids, with_server,
+  admin, building_with_a_car, car_a, car_serving, enter_car, give_verdict, hire, mezzanine,
+  open_connections, roof, send_report, submit_draft, test_keys, with_sample_ids, with_server,
 }
 
 with scenarios
@@ -81,7 +82,7 @@ test "each route admits its own roles, and no others" {
 // a pending revision in building 2.
 fn do_unapproved_work(engineer: TestClient, reviewer: TestClient) -> Reply {
   expect engineer.post("/buildings/1/floors", mezzanine).status() == 201
-  expect engineer.post("/buildings/1/cars", car_a.replace(`"A"`, `"B"`)).status() == 201
+  expect enter_car(engineer, car_a.named("B")).status() == 201
   expect give_verdict(reviewer, submit_draft(engineer), "reject").status() == 200
   for _ in 0..2 { _ = submit_draft(engineer) }
   expect engineer.delete("/buildings/1/floors/1").status() == 200
@@ -187,7 +188,9 @@ fn record_building(engineer: TestClient, path: Str) {
 
   labels = `[{"id":2,"label":"Aula"},{"id":3,"label":"1"}]`
   top_rear = `{"floor":3,"side":"rear"}`
-  goods = car_a.replace(`"A"`, `"Goods"`).replace("front", "rear")
+  var goods = car_serving([rear(1), rear(2), rear(3)], emergency_return: rear(2)).named("Goods")
+  goods.landings.push(rear(3))  // A door may be listed twice.
+  goods.parking_floor = 3
   tower = `{"name":"Twin","remove_floors":[1,4],"update_floors":`
     + labels
     + `,"insert_floors":[`
@@ -195,8 +198,8 @@ fn record_building(engineer: TestClient, path: Str) {
     + ",{roof},"
     + `{"label":"P","height_mm":-6000}]}`
   expect engineer.patch("{path}/floors", `{"floors":` + labels + `}`).status() == 200
-  expect engineer.post("{path}/cars", car_a).status() == 201
-  expect engineer.post("{path}/cars", goods).status() == 201
+  expect engineer.post("{path}/cars", car_a.body()).status() == 201
+  expect engineer.post("{path}/cars", goods.body()).status() == 201
   expect engineer.put("{path}/cars/1/buttons/4", top_rear).status() == 200
   expect engineer.patch("{path}/cars/1", `{"emergency_return":` + top_rear + `}`).status() == 200
   for side in ["front", "rear"] {

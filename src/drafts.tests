@@ -1,35 +1,12 @@
 // A new floor's buttons, from the draft to the work and a copy. Each part goes on from the last.
 import json { Json }
 import keys
-import server/scenarios { Reply, TestClient }
+import server/scenarios { Reply }
 import ./model/controller { Button }
-import ./scenes { give_verdict, hire, send_report, submit_draft, test_keys, with_server }
+import ./scenes { Crew, test_keys, two_floor_building, with_server }
 
 with scenarios
 with Keys, keys.KeyChecks = test_keys()
-
-data Crew { engineer: TestClient, reviewer: TestClient, installer: TestClient }
-
-const two_stop_car: Str = `{"name":"A","emergency_return":{"floor":1,"side":"front"},`
-  + `"landings":[{"floor":1,"side":"front"},{"floor":2,"side":"front"}],`
-  + `"buttons":[{"number":1,"landing":{"floor":1,"side":"front"}},`
-  + `{"number":2,"landing":{"floor":2,"side":"front"}}]}`
-
-// Building 1 has two floors and two cars, and both controllers hold revision 1.
-fn Crew.new() -> Crew {
-  aino = hire("Aino", "engineer")
-  (riitta, ilkka) = (hire("Riitta", "reviewer"), hire("Ilkka", "installer"))
-  _ = aino.post("/buildings", `{"name":"Torni"}`)
-  _ = aino.post("/buildings/1/floors", `{"label":"Aula","height_mm":0}`)
-  _ = aino.post("/buildings/1/floors", `{"label":"2","height_mm":6000}`)
-  for name in [`"A"`, `"B"`] {
-    _ = aino.post("/buildings/1/cars", two_stop_car.replace(`"A"`, name))
-  }
-
-  _ = give_verdict(riitta, submit_draft(aino), "approve")
-  expect send_report(ilkka, `{"revision":1,"cars":[{"car":1},{"car":2}]}`).status() == 201
-  Crew { engineer: aino, reviewer: riitta, installer: ilkka }
-}
 
 fn floor_with(label: Str, height_mm: Int, doors: [Str]) -> Text {
   "\{\"label\":\"{label}\",\"height_mm\":{height_mm},\"doors\":[{doors.join(",")}]}"
@@ -104,7 +81,7 @@ fn Crew.approve_the_buttons(self) {
   pending = @installer.get("/buildings/1/work")
   for at in 0..2 { expect pending.text_at("cars.{at}.status") == "unchanged" }
 
-  expect give_verdict(@reviewer, submit_draft(@engineer), "approve").status() == 200
+  @approve_draft()
   work = @installer.get("/buildings/1/work")
   expect new_buttons(work, car: 1) == [
     "3: none -> stop 3, 3 M rear",
@@ -143,7 +120,8 @@ fn Crew.remove_the_mezzanine(self) {
 
 test "a new floor's buttons are set with it, and are then like any others" {
   with_server(() => {
-    crew = Crew()
+    crew = two_floor_building()
+    crew.install_both_cars()
     crew.add_a_mezzanine()
     crew.add_a_cellar()
     crew.ask_for_bad_buttons()

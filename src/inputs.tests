@@ -3,8 +3,8 @@ import server/scenarios { Reply, TestClient, anonymous, close, served_routes, wr
 import server/test_db
 import ./access { Role }
 import ./scenes {
-  Crew, admin, give_verdict, hire, installed_building, send_report, submit_draft, test_keys,
-  with_sample_ids, with_server,
+  admin, hire, installed_building, send_report, submit_draft, test_keys, with_sample_ids,
+  with_server,
 }
 
 with scenarios
@@ -105,38 +105,25 @@ fn chunks_of(body: Str) -> Text {
   sent + "0\r\n\r\n"
 }
 
-// Building 1 has one floor and one car. Revision 1 is approved, and revision 2 is pending.
-fn building_under_review() -> Crew {
-  aino = hire("Aino", "engineer")
-  (riitta, ilkka) = (hire("Riitta", "reviewer"), hire("Ilkka", "installer"))
-  car = `{"name":"A","landings":[{"floor":1,"side":"front"}],`
-    + `"emergency_return":{"floor":1,"side":"front"}}`
-  expect aino.post("/buildings", `{"name":"Torni"}`).status() == 201
-  expect aino.post("/buildings/1/floors", `{"label":"Aula","height_mm":0}`).status() == 201
-  expect aino.post("/buildings/1/cars", car).status() == 201
-  expect give_verdict(riitta, submit_draft(aino), "approve").status() == 200
-  expect submit_draft(aino) == 2
-  Crew { engineer: aino, reviewer: riitta, installer: ilkka }
-}
-
 test "a write that's too large gets 413, and saves nothing" {
   with_server(() => {
-    crew = building_under_review()
+    crew = installed_building()
     aino = crew.engineer
+    expect submit_draft(aino) == 2
 
-    floor = `{"label": "2", "height_mm": 4000}`
+    floor = `{"label": "4", "height_mm": 12000}`
     expect is_too_large(aino.post("/buildings/1/floors", too_large(floor)))
-    expect aino.get("/buildings/1/draft").int_at("floors.size") == 1
+    expect aino.get("/buildings/1/draft").int_at("floors.size") == 4
     added = aino.post("/buildings/1/floors", floor.pad_end(largest_body))
-    expect added.status() == 201 and added.int_at("id") == 2
+    expect added.status() == 201 and added.int_at("id") == 5
 
     before = test_db.read_rows()
     for refused in [
       admin().post("/accounts", too_large(`{"name": "Eero", "role": "engineer"}`)),
       admin().call("DELETE", "/accounts/2/token", too_large(`{}`)),
       crew.reviewer.post("/buildings/1/revisions/2/review", too_large(`{"verdict": "approve"}`)),
-      send_report(crew.installer, too_large(`{"revision": 1, "cars": [{"car": 1}]}`)),
-      aino.call("DELETE", "/buildings/1/floors/2", too_large(`{}`)),
+      send_report(crew.installer, too_large(`{"revision": 1, "cars": [{"car": 1, "from": 1}]}`)),
+      aino.call("DELETE", "/buildings/1/floors/5", too_large(`{}`)),
       send_body(aino, "PATCH", "/buildings/1", too_large(`{"name": "B"}`), :in_chunks),
       send_body(aino, "PATCH", "/buildings/1", too_large(`{"name": "B"}`), :announced),
     ] {

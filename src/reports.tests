@@ -3,37 +3,18 @@ import json
 import keys
 import tasks
 import server/db { Schema }
-import server/scenarios { Reply, TestClient, kill, start }
+import server/scenarios { Reply, kill, start }
 import server/test_db
 import ./database
 import ./main as server
+import ./model/samples { front }
 import ./scenes {
-  Crew, give_verdict, hire, installed_building, mezzanine, open_connections, quick_work,
-  send_report, submit_draft, test_keys, with_server,
+  Crew, car_serving, enter_car, give_verdict, hire, installed_building, mezzanine, open_connections,
+  quick_work, send_report, submit_draft, test_keys, two_floor_building, with_server,
 }
 
 with scenarios
 with Keys, keys.KeyChecks = test_keys()
-
-fn Crew.new() -> Crew {
-  aino = hire("Aino", "engineer")
-  _ = aino.post("/buildings", `{"name":"Torni"}`)
-  _ = aino.post("/buildings/1/floors", `{"label":"Aula","height_mm":0}`)
-  _ = aino.post("/buildings/1/floors", `{"label":"2","height_mm":6000}`)
-  car = `{"name":"A","landings":[{"floor":1,"side":"front"},{"floor":2,"side":"front"}],`
-    + `"buttons":[{"number":1,"landing":{"floor":2,"side":"front"}}],`
-    + `"emergency_return":{"floor":1,"side":"front"}}`
-  for name in [`"A"`, `"B"`] { _ = aino.post("/buildings/1/cars", car.replace(`"A"`, name)) }
-  Crew {
-    engineer: aino,
-    reviewer: hire("Riitta", "reviewer"),
-    installer: hire("Ilkka", "installer"),
-  }
-}
-
-fn Crew.approve_draft(self) {
-  expect give_verdict(@reviewer, submit_draft(@engineer), "approve").status() == 200
-}
 
 fn Crew.work(self) -> Reply { @installer.get("/buildings/1/work") }
 fn Crew.all_work(self) -> Text { quick_work(@installer) }
@@ -88,8 +69,8 @@ fn Crew.skip_a_revision(self) {
       + `{"before":{"number":2,"floor":2,"label":"2","height_mm":6000,"front":true,"rear":false},`
       + `"after":{"number":3,"floor":2,"label":"2","height_mm":6000,"front":true,"rear":false}}],`
       + `"buttons":[`
-      + `{"before":{"number":1,"destination":{"stop":2,"floor":2,"label":"2","side":"front"}},`
-      + `"after":{"number":1,"destination":{"stop":3,"floor":2,"label":"2","side":"front"}}}]}`
+      + `{"before":{"number":2,"destination":{"stop":2,"floor":2,"label":"2","side":"front"}},`
+      + `"after":{"number":2,"destination":{"stop":3,"floor":2,"label":"2","side":"front"}}}]}`
   expect work.json_at("cars.1.differences")
     == `{"stops":[],"buttons":[],"parking":{"after":{"stop":2,"floor":2,"label":"2"}}}`
 }
@@ -111,9 +92,7 @@ fn Crew.leave_a_revision_pending(self) {
   _ = @engineer.patch("/buildings/1/cars/1", `{"emergency_return":{"floor":3,"side":"rear"}}`)
   _ = @engineer.delete("/buildings/1/cars/1/landings/1/front")
   _ = @engineer.delete("/buildings/1/cars/2")
-  lobby = `{"floor":1,"side":"front"}`
-  car = `{"name":"C","landings":[` + lobby + `],"emergency_return":` + lobby + `}`
-  _ = @engineer.post("/buildings/1/cars", car)
+  _ = enter_car(@engineer, car_serving([front(1)], emergency_return: front(1)).named("C"))
   expect submit_draft(@engineer) == 4 and @work().body == before
 
   expect @report(`{"revision":4,"cars":[{"car":1,"from":2}]}`) == "404 not_approved"
@@ -182,7 +161,7 @@ fn Crew.refill_a_removed_car(self) {
 test "the work follows what installers report, however many revisions they skip" {
   set_time_limit(2m)
   with_server(() => {
-    crew = Crew()
+    crew = two_floor_building()
     crew.make_the_first_visit()
     crew.skip_a_revision()
     crew.use_stale_sheets()
@@ -194,14 +173,12 @@ test "the work follows what installers report, however many revisions they skip"
   })
 }
 
-const without_the_lobby: Str = `{"name":"a","emergency_return":{"floor":3,"side":"front"},`
-  + `"landings":[{"floor":3,"side":"front"},{"floor":4,"side":"front"}]}`
-
 test "a car that's entered again without its controller's emergency return is urgent" {
   with_server(() => {
     crew = installed_building()
     expect crew.engineer.delete("/buildings/1/cars/1").status() == 200
-    expect crew.engineer.post("/buildings/1/cars", without_the_lobby).int_at("id") == 3
+    without_the_lobby = car_serving([front(3), front(4)], emergency_return: front(3))
+    expect enter_car(crew.engineer, without_the_lobby.named("a")).int_at("id") == 3
     crew.approve_draft()
     expect outline(crew.work()) == ["1 removed at 1, urgent", "2 unchanged at 1", "3 added"]
     expect crew.all_work() == just_torni(2, due: 2, urgent: 1)

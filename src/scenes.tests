@@ -1,5 +1,5 @@
 // Helpers for tests that run the real server beside an empty database.
-import json
+import json { Json }
 import keys { FakeKeys }
 import sql
 import tasks
@@ -8,6 +8,8 @@ import server/scenarios { Reply, TestClient, as_user }
 import server/test_db
 import ./database
 import ./main as server
+import ./model/car { Landing }
+import ./model/samples { front, rear }
 
 const admin_token: Str = "the admin's token for tests"
 
@@ -28,49 +30,6 @@ pub fn hire(name: Str, role: Str) -> TestClient {
   body = json.object().put("name", name).put("role", role).finish()
   id = admin().post("/accounts", body).int_at("id")
   with_token(name, admin().post("/accounts/{id}/token", "").text_at("token"))
-}
-
-// Adds building 1, whose floors 1 to 3 are labeled K, 1 and 2, and returns its engineer.
-pub fn building_with_floors() -> TestClient {
-  aino = hire("Aino", "engineer")
-  expect aino.post("/buildings", `{"name":"Torni"}`).status() == 201
-  for at, label in ["K", "1", "2"] {
-    floor = json.object().put("label", label).put("height_mm", (at - 1) * 6000).finish()
-    expect aino.post("/buildings/1/floors", floor).int_at("id") == at + 1
-  }
-
-  aino
-}
-
-// It has a button for each floor's front door, and a rear door at the top, where it parks.
-pub const car_a: Str =
-  `{"name":"A","parking_floor":3,"emergency_return":{"floor":2,"side":"front"},`
-    + `"landings":[{"floor":1,"side":"front"},{"floor":2,"side":"front"},`
-    + `{"floor":3,"side":"front"},{"floor":3,"side":"rear"}],`
-    + `"buttons":[{"number":1,"landing":{"floor":1,"side":"front"}},`
-    + `{"number":2,"landing":{"floor":2,"side":"front"}},`
-    + `{"number":3,"landing":{"floor":3,"side":"front"}}]}`
-
-pub const mezzanine: Str = `{"label":"M","height_mm":3000,"doors":[{"car":1,"side":"rear"}]}`
-
-pub const roof: Str = `{"label":"R","height_mm":18000,"doors":[{"car":1,"side":"front","button":5},`
-  + `{"car":1,"side":"rear","button":6}]}`
-
-// Like building_with_floors, with car_a as car 1.
-pub fn building_with_a_car() -> TestClient {
-  aino = building_with_floors()
-  expect aino.post("/buildings/1/cars", car_a).int_at("id") == 1
-  aino
-}
-
-// Returns the number of building 1's new revision.
-pub fn submit_draft(engineer: TestClient) -> Int {
-  engineer.post("/buildings/1/revisions", `{"note":"From the architect"}`).int_at("number")
-}
-
-pub fn give_verdict(reviewer: TestClient, number: Int, verdict: Str) -> Reply {
-  body = json.object().put("verdict", verdict).put("comment", "Checked").finish()
-  reviewer.post("/buildings/1/revisions/{number}/review", body)
 }
 
 // Without spare connections to the database, one request ends while its rival is still connecting,
@@ -108,36 +67,109 @@ pub fn quick_work(client: TestClient) -> Text {
   page.json_at("items")
 }
 
+// ## Cars and floors to send
+
+pub data SampleButton { number: Int, landing: Landing }
+
+pub data SampleCar is Json {
+  name: Text = "A",
+  landings: List<Landing>,
+  buttons: List<SampleButton>,
+  parking_floor: Int? = none,
+  emergency_return: Landing,
+}
+
+// Its buttons 1, 2, 3… lead to these landings, in order.
+pub fn car_serving(landings: [Landing], emergency_return: Landing) -> SampleCar {
+  buttons =
+    List.filled_by(landings.size, at => SampleButton { number: at + 1, landing: landings[at] })
+  SampleCar { landings, buttons, emergency_return }
+}
+
+pub fn SampleCar.named(self, name: Str) -> SampleCar { SampleCar { ..self, name } }
+pub fn SampleCar.body(self) -> Text { json.encode(self) }
+
+// It has a button for each of three front doors, and a rear door at the top, where it parks.
+pub const car_a: SampleCar = SampleCar {
+  ..car_serving([front(1), front(2), front(3)], emergency_return: front(2)),
+  landings: [front(1), front(2), front(3), rear(3)],
+  parking_floor: 3,
+}
+
+pub const mezzanine: Str = `{"label":"M","height_mm":3000,"doors":[{"car":1,"side":"rear"}]}`
+
+pub const roof: Str = `{"label":"R","height_mm":18000,"doors":[{"car":1,"side":"front","button":5},`
+  + `{"car":1,"side":"rear","button":6}]}`
+
+// ## Building 1
+
+// Adds building 1, and returns its engineer, who is account 2. Each floor is a label and a height.
+// Floors and cars get the ids 1, 2, 3… in order.
+fn enter_building(floors: [(Str, Int)], cars: [SampleCar]) -> TestClient {
+  aino = hire("Aino", "engineer")
+  expect aino.post("/buildings", `{"name":"Torni"}`).status() == 201
+  for at, (label, height_mm) in floors {
+    floor = json.object().put("label", label).put("height_mm", height_mm).finish()
+    expect aino.post("/buildings/1/floors", floor).int_at("id") == at + 1
+  }
+
+  for at, car in cars { expect enter_car(aino, car).int_at("id") == at + 1 }
+  aino
+}
+
+pub fn enter_car(engineer: TestClient, car: SampleCar) -> Reply {
+  engineer.post("/buildings/1/cars", car.body())
+}
+
+// Returns the new revision's number.
+pub fn submit_draft(engineer: TestClient) -> Int {
+  engineer.post("/buildings/1/revisions", `{"note":"From the architect"}`).int_at("number")
+}
+
+pub fn give_verdict(reviewer: TestClient, number: Int, verdict: Str) -> Reply {
+  body = json.object().put("verdict", verdict).put("comment", "Checked").finish()
+  reviewer.post("/buildings/1/revisions/{number}/review", body)
+}
+
 pub fn send_report(installer: TestClient, body: Str) -> Reply {
   installer.post("/buildings/1/installations", body)
 }
 
 pub data Crew { engineer: TestClient, reviewer: TestClient, installer: TestClient }
 
-const four_stop_car: Str = `{"name":"A","emergency_return":{"floor":2,"side":"front"},`
-  + `"landings":[{"floor":1,"side":"front"},{"floor":2,"side":"front"},`
-  + `{"floor":3,"side":"front"},{"floor":4,"side":"front"}],`
-  + `"buttons":[{"number":1,"landing":{"floor":1,"side":"front"}},`
-  + `{"number":2,"landing":{"floor":2,"side":"front"}},`
-  + `{"number":3,"landing":{"floor":3,"side":"front"}},`
-  + `{"number":4,"landing":{"floor":4,"side":"front"}}]}`
+// Hires a reviewer and an installer, as accounts 3 and 4.
+pub fn Crew.new(engineer: TestClient) -> Crew {
+  Crew { engineer, reviewer: hire("Riitta", "reviewer"), installer: hire("Ilkka", "installer") }
+}
 
-// Building 1 has a cellar, so its floors 1 to 4 are labeled -1, 1, 2 and 3. Cars 1 and 2 are named
-// A and B, and both hold revision 1.
+pub fn Crew.approve_draft(self) {
+  expect give_verdict(@reviewer, submit_draft(@engineer), "approve").status() == 200
+}
+
+// Approves the draft as revision 1, and reports that cars 1 and 2 hold it.
+pub fn Crew.install_both_cars(self) {
+  @approve_draft()
+  expect send_report(@installer, `{"revision":1,"cars":[{"car":1},{"car":2}]}`).status() == 201
+}
+
+// ## The buildings that scenes start from
+
+const three_floors: [(Str, Int)] = [("K", -6000), ("1", 0), ("2", 6000)]
+
+pub fn building_with_floors() -> TestClient { enter_building(three_floors, []) }
+pub fn building_with_a_car() -> TestClient { enter_building(three_floors, [car_a]) }
+
+// It's small enough for a test to list all of a car's differences. Nothing is approved yet.
+pub fn two_floor_building() -> Crew {
+  car = car_serving([front(1), front(2)], emergency_return: front(1))
+  Crew(enter_building([("Aula", 0), ("2", 6000)], [car, car.named("B")]))
+}
+
+// It has a cellar, so no floor's label is its id. Both controllers hold revision 1.
 pub fn installed_building() -> Crew {
-  aino = hire("Aino", "engineer")
-  (riitta, ilkka) = (hire("Riitta", "reviewer"), hire("Ilkka", "installer"))
-  expect aino.post("/buildings", `{"name":"Torni"}`).status() == 201
-  for (label, height_mm) in [("-1", -3000), ("1", 0), ("2", 4000), ("3", 8000)] {
-    floor = json.object().put("label", label).put("height_mm", height_mm).finish()
-    expect aino.post("/buildings/1/floors", floor).status() == 201
-  }
-
-  for name in [`"A"`, `"B"`] {
-    expect aino.post("/buildings/1/cars", four_stop_car.replace(`"A"`, name)).status() == 201
-  }
-
-  expect give_verdict(riitta, submit_draft(aino), "approve").status() == 200
-  expect send_report(ilkka, `{"revision":1,"cars":[{"car":1},{"car":2}]}`).status() == 201
-  Crew { engineer: aino, reviewer: riitta, installer: ilkka }
+  floors = [("-1", -3000), ("1", 0), ("2", 4000), ("3", 8000)]
+  car = car_serving([front(1), front(2), front(3), front(4)], emergency_return: front(2))
+  crew = Crew(enter_building(floors, [car, car.named("B")]))
+  crew.install_both_cars()
+  crew
 }

@@ -3,8 +3,8 @@ import tasks
 import server/scenarios { Reply, TestClient }
 import /src/model/samples { front, rear }
 import /src/scenes {
-  building_with_a_car, building_with_floors, car_a, hire, mezzanine, open_connections, test_keys,
-  with_server,
+  SampleCar, building_with_a_car, building_with_floors, car_a, enter_car, hire, mezzanine,
+  open_connections, test_keys, with_server,
 }
 
 with scenarios
@@ -35,12 +35,20 @@ test "a car's name, doors, buttons and parking floor are edited, and then it's r
   })
 }
 
+test "a car may be entered without buttons or a parking floor" {
+  with_server(() => {
+    aino = building_with_floors()
+    settings =
+      `"landings":[{"floor":1,"side":"front"}],"emergency_return":{"floor":1,"side":"front"}}`
+    expect aino.post("/buildings/1/cars", `{"name":"A",` + settings).status() == 201
+    expect draft(aino).json_at("cars.0.buttons") == "[]" and not draft(aino).contains("parking")
+  })
+}
+
 test "each route edits the car that it names, and leaves the cars beside it alone" {
   with_server(() => {
     aino = building_with_a_car()
-    for name in [`"B"`, `"C"`] {
-      _ = aino.post("/buildings/1/cars", car_a.replace(`"A"`, name))
-    }
+    for name in ["B", "C"] { _ = enter_car(aino, car_a.named(name)) }
 
     (before, middle) = (draft(aino), "/buildings/1/cars/2")
 
@@ -96,11 +104,12 @@ test "the emergency return's door and floor stay until another that the car serv
 test "a request that's refused partway saves nothing" {
   with_server(() => {
     aino = building_with_a_car()
-    (before, car_b) = (draft(aino).body, car_a.replace(`"A"`, `"B"`))
-    bad_parking = car_b.replace(`"parking_floor":3`, `"parking_floor":9`)
-    expect aino.post("/buildings/1/cars", bad_parking).text_at("code") == "floor_not_served"
-    repeated = car_b.replace(`"number":2`, `"number":1`)
-    expect aino.post("/buildings/1/cars", repeated).text_at("code") == "button_repeated"
+    (before, car_b) = (draft(aino).body, car_a.named("B"))
+    bad_parking = SampleCar { ..car_b, parking_floor: 9 }
+    expect enter_car(aino, bad_parking).text_at("code") == "floor_not_served"
+    var repeated = copy car_b
+    repeated.buttons[1].number = 1
+    expect enter_car(aino, repeated).text_at("code") == "button_repeated"
     expect aino.patch(path, `{"name":"B","parking_floor":9}`).status() == 409
     expect aino.patch(path, `{}`).text_at("code") == "empty_update"
     expect aino.patch(path, `{"name":" "}`).text_at("field") == "name"

@@ -3,8 +3,8 @@ import tasks
 import server/scenarios { Reply, TestClient, wait }
 import server/test_db
 import /src/scenes {
-  building_with_a_car, car_a, give_verdict, hire, is_saved, open_connections, send_report,
-  submit_draft, test_keys, with_server,
+  building_with_a_car, car_a, enter_car, give_verdict, hire, is_saved, open_connections,
+  send_report, submit_draft, test_keys, with_server,
 }
 
 with scenarios
@@ -14,9 +14,9 @@ with Keys, keys.KeyChecks = test_keys()
 // rejected, superseded and pending. Returns an installer.
 fn ready_to_install() -> TestClient {
   (aino, riitta) = (building_with_a_car(), hire("Riitta", "reviewer"))
-  expect aino.post("/buildings/1/cars", car_a.replace(`"A"`, `"B"`)).status() == 201
+  expect enter_car(aino, car_a.named("B")).status() == 201
   for _ in 0..2 { _ = give_verdict(riitta, submit_draft(aino), "approve") }
-  expect aino.post("/buildings/1/cars", car_a.replace(`"A"`, `"C"`)).status() == 201
+  expect enter_car(aino, car_a.named("C")).status() == 201
   _ = give_verdict(riitta, submit_draft(aino), "reject")
   for _ in 0..2 { _ = submit_draft(aino) }
   hire("Ilkka", "installer")

@@ -1,7 +1,8 @@
 import keys
 import server/scenarios
 import /src/scenes {
-  building_with_a_car, car_a, give_verdict, hire, mezzanine, submit_draft, test_keys, with_server,
+  building_with_a_car, car_a, enter_car, give_verdict, hire, mezzanine, submit_draft, test_keys,
+  with_server,
 }
 
 with scenarios
@@ -63,7 +64,7 @@ test "an installer can ask for one car, and for what changed since an older appr
     _ = give_verdict(riitta, submit_draft(aino), "approve")
     _ = aino.post("/buildings/1/floors", mezzanine)
     for verdict in ["reject", "approve"] { _ = give_verdict(riitta, submit_draft(aino), verdict) }
-    _ = aino.post("/buildings/1/cars", car_a.replace(`"A"`, `"B"`))
+    _ = enter_car(aino, car_a.named("B"))
     _ = give_verdict(riitta, submit_draft(aino), "approve")
 
     expect ilkka.get("{path}?car=1").text_at("cars.0.status") == "unchanged"

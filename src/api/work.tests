@@ -3,8 +3,8 @@ import tasks
 import server/scenarios { Reply, TestClient, kill, start, wait }
 import server/test_db
 import /src/scenes {
-  Crew, building_with_a_car, car_a, give_verdict, hire, installed_building, is_saved, mezzanine,
-  open_connections, quick_work, send_report, submit_draft, test_keys, with_server,
+  Crew, building_with_a_car, car_a, enter_car, give_verdict, hire, installed_building, is_saved,
+  mezzanine, open_connections, quick_work, send_report, submit_draft, test_keys, with_server,
 }
 
 with scenarios
@@ -16,9 +16,7 @@ test "each car's work is what the tables show since the revision that it holds" 
   with_server(() => {
     aino = building_with_a_car()
     (riitta, ilkka) = (hire("Riitta", "reviewer"), hire("Ilkka", "installer"))
-    for name in [`"B"`, `"C"`, `"D"`] {
-      _ = aino.post("/buildings/1/cars", car_a.replace(`"A"`, name))
-    }
+    for name in ["B", "C", "D"] { _ = enter_car(aino, car_a.named(name)) }
 
     for floor in [1, 2, 3, 1] {
       _ = give_verdict(riitta, submit_draft(aino), "approve")
