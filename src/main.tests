@@ -6,7 +6,7 @@ import server/scenarios { Reply, TestClient }
 import ./model/ids { CarId }
 import ./model/plan { Door, NewFloor }
 import ./model/report { ReportedCar }
-import ./scenes { building_with_a_car, hire, quick_work, test_keys, with_server }
+import ./scenes { building_with_a_car, column, hire, quick_work, test_keys, with_server }
 
 with scenarios
 with Keys, keys.KeyChecks = test_keys()
@@ -145,15 +145,10 @@ fn Team.follow(edit self, id: BuildingId, action: Action, word: Str) -> Int {
 
 // ## Reading back
 
-// Returns one field of each item in the list at `path`.
-fn column(reply: Reply, path: Str, field: Str) -> List<Text> {
-  List.filled_by(reply.int_at("{path}.size"), at => reply.text_at("{path}.{at}.{field}"))
-}
-
 fn number_in(reply: Reply, field: Str) -> Int? { json.parse(reply.body).at(field).opt_int() }
 
 fn Team.expect_agreement(self) {
-  names = column(@installer.get("/buildings"), "items", "name")
+  names = column<Text>(@installer.get("/buildings"), "items", "name")
   expect names == @buildings.map(building => building.name)
   for at, building in @buildings { @expect_building("/buildings/{at + 1}", building) }
   @expect_all_work()
@@ -172,23 +167,22 @@ fn Team.expect_all_work(self) {
 }
 
 fn Team.expect_building(self, path: Str, building: ModelBuilding) {
-  expect column(@engineer.get("{path}/draft"), "floors", "label") == building.labels
+  expect column<Text>(@engineer.get("{path}/draft"), "floors", "label") == building.labels
   latest = building.approved_before(building.revisions.size + 1)
   expect_tables(@engineer.get("{path}/draft/tables"), building, none, latest)
 
-  statuses = column(@reviewer.get("{path}/revisions"), "items", "status")
+  statuses = column<Text>(@reviewer.get("{path}/revisions"), "items", "status")
   expect statuses.reversed() == building.revisions.map(revision => revision.status)
   for at, revision in building.revisions {
     number = at + 1
     plan = @reviewer.get("{path}/revisions/{number}/plan")
-    expect column(plan, "floors", "label") == revision.labels
+    expect column<Text>(plan, "floors", "label") == revision.labels
     proposed = @reviewer.get("{path}/revisions/{number}/tables")
     expect_tables(proposed, building, number, building.approved_before(number))
   }
 
-  log = json.parse(@installer.get("{path}/installations").body)
-  expect log.at("items").items().map(item => item.at("revision").int())
-    == building.installed.reversed()
+  log = @installer.get("{path}/installations")
+  expect column<Int>(log, "items", "revision") == building.installed.reversed()
 
   if latest is some(number) {
     @expect_issued("{path}/tables", building, number)
@@ -204,8 +198,8 @@ fn expect_work(reply: Reply, building: ModelBuilding, latest: Int) {
   expect json.parse(reply.json_at("cars.0")).at("installed").opt_int() == building.installed.last()
 
   labels = building.revisions[latest - 1].labels
-  expect column(reply, "cars.0.table.stops", "label") == labels
-  expect column(reply, "cars.0.differences.stops", "after.label")
+  expect column<Text>(reply, "cars.0.table.stops", "label") == labels
+  expect column<Text>(reply, "cars.0.differences.stops", "after.label")
     == labels[building.labels_held().size..]
 }
 
@@ -228,8 +222,8 @@ fn expect_tables(reply: Reply, building: ModelBuilding, number: Int?, baseline: 
 
   labels = if number is some(n) { building.revisions[n - 1].labels } else { building.labels }
   known = if baseline is some(n) { building.revisions[n - 1].labels.size } else { 0 }
-  expect column(reply, "cars.0.table.stops", "label") == labels
-  expect column(reply, "cars.0.differences.stops", "after.label") == labels[known..]
+  expect column<Text>(reply, "cars.0.table.stops", "label") == labels
+  expect column<Text>(reply, "cars.0.differences.stops", "after.label") == labels[known..]
 }
 
 // ## Tests

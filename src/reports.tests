@@ -9,8 +9,9 @@ import ./database
 import ./main as server
 import ./model/samples { front }
 import ./scenes {
-  Crew, car_serving, enter_car, give_verdict, hire, installed_building, mezzanine, open_connections,
-  quick_work, send_report, submit_draft, test_keys, two_floor_building, with_server,
+  Crew, car_serving, column, enter_car, give_verdict, hire, installed_building, mezzanine,
+  open_connections, quick_work, send_report, submit_draft, test_keys, two_floor_building,
+  with_server,
 }
 
 with scenarios
@@ -131,8 +132,8 @@ fn Crew.race_and_go_back(self) {
   for _ in 0..2 { expect outcome(send_report(retrying, back)) == "201 5" }
   expect outline(@work()) == ["1 changed at 1, urgent", "3 added"]
 
-  log = json.parse(@installer.get("/buildings/1/installations?car=1").body)
-  expect log.at("items").items().map(item => item.at("number").int()) == [5, 4, 2, 1]
+  log = @installer.get("/buildings/1/installations?car=1")
+  expect column<Int>(log, "items", "number") == [5, 4, 2, 1]
 }
 
 fn Crew.copy_and_restart(self) {

@@ -48,6 +48,13 @@ pub fn with_sample_ids(route: Str) -> Text {
     .join("/")
 }
 
+// Returns one field of each item in the reply's list at `path`.
+pub fn column<T: Json + Owned>(reply: Reply, path: Str, field: Str) -> List<T> {
+  List.filled_by(reply.int_at("{path}.size"), at => {
+    json.decode<T>(reply.json_at("{path}.{at}.{field}"))
+  })
+}
+
 // Sends a statement straight to the database, as another program could.
 pub fn is_saved(statement: sql.Statement) -> Bool {
   with db.Pool = db.new_pool(), db.Db = test_db.of_scene() {

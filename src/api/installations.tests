@@ -1,9 +1,9 @@
 import keys
 import tasks
-import server/scenarios { Reply, TestClient, wait }
+import server/scenarios { TestClient, wait }
 import server/test_db
 import /src/scenes {
-  building_with_a_car, car_a, enter_car, give_verdict, hire, is_saved, open_connections,
+  building_with_a_car, car_a, column, enter_car, give_verdict, hire, is_saved, open_connections,
   send_report, submit_draft, test_keys, with_server,
 }
 
@@ -70,10 +70,6 @@ test "a report is refused by the first rule that applies, and then nothing is sa
   })
 }
 
-fn numbers(log: Reply) -> List<Int> {
-  List.filled_by(log.int_at("items.size"), at => log.int_at("items.{at}.number"))
-}
-
 test "the log has each report as it was sent, newest first, in pages and by car" {
   with_server(() => {
     (ilkka, iida, path) =
@@ -87,7 +83,7 @@ test "the log has each report as it was sent, newest first, in pages and by car"
     _ = send_report(iida, `{"revision":2,"cars":[{"car":1,"from":1}],"note":"Yöllä"}`)
 
     log = ilkka.get(path)
-    expect numbers(log) == [3, 2, 1]
+    expect column<Int>(log, "items", "number") == [3, 2, 1]
     time = log.text_at("items.0.installed_at")
     expect time.starts_with("2027-03-01T09:01:")
     expect log.json_at("items.0").replace(time, "then")
@@ -96,11 +92,12 @@ test "the log has each report as it was sent, newest first, in pages and by car"
     expect log.json_at("items.2.cars") == `[{"car":2},{"car":1}]`
     expect log.text_at("items.2.note") == "" and log.text_at("items.2.installed_by") == "Ilkka"
 
-    expect numbers(ilkka.get("{path}?car=2")) == [2, 1]
-    expect numbers(ilkka.get("{path}?car=3")) == []
+    expect column<Int>(ilkka.get("{path}?car=2"), "items", "number") == [2, 1]
+    expect column<Int>(ilkka.get("{path}?car=3"), "items", "number") == []
     newest = ilkka.get("{path}?car=1&limit=1")
     rest = ilkka.get("{path}?car=1&limit=1&after={newest.text_at("next")}")
-    expect numbers(newest) == [3] and numbers(rest) == [1] and not rest.contains("next")
+    expect column<Int>(newest, "items", "number") == [3]
+    expect column<Int>(rest, "items", "number") == [1] and not rest.contains("next")
   })
 }
 

@@ -1,10 +1,11 @@
 import keys
 import tasks
-import server/scenarios { Reply, TestClient, kill, start, wait }
+import server/scenarios { TestClient, kill, start, wait }
 import server/test_db
 import /src/scenes {
-  Crew, building_with_a_car, car_a, enter_car, give_verdict, hire, installed_building, is_saved,
-  mezzanine, open_connections, quick_work, send_report, submit_draft, test_keys, with_server,
+  Crew, building_with_a_car, car_a, column, enter_car, give_verdict, hire, installed_building,
+  is_saved, mezzanine, open_connections, quick_work, send_report, submit_draft, test_keys,
+  with_server,
 }
 
 with scenarios
@@ -44,10 +45,6 @@ test "each car's work is what the tables show since the revision that it holds" 
   })
 }
 
-fn ids(page: Reply) -> List<Int> {
-  List.filled_by(page.int_at("items.size"), at => page.int_at("items.{at}.id"))
-}
-
 test "all work comes in full pages, however the buildings that are due are spread" {
   with_server(() => {
     aino = building_with_a_car()
@@ -76,7 +73,7 @@ test "all work comes in full pages, however the buildings that are due are sprea
       var after = ""
       for expected in due.chunks(limit) {
         page = ilkka.get("/work?limit={limit}&after={after}")
-        expect ids(page) == expected
+        expect column<Int>(page, "items", "id") == expected
         expect page.contains("next") == not expected.has(9)
         if page.contains("next") { after = page.text_at("next") }
       }

@@ -1,7 +1,6 @@
 import ./floors { FloorUpdate }
-import ./samples { express, front, local, mezzanine, office }
+import ./samples { express, front, local, mezzanine, office, table_in }
 
-fn table_in(plan: Plan, id: CarId) -> Table { table_of(plan, id) else panic("no such car") }
 fn Table.stop_list(self) -> Text { @stops.map(stop => "{stop.number}={stop.label}").join(" ") }
 fn Table.button_stops(self) -> List<Int> { @buttons.map(button => button.destination.stop) }
 

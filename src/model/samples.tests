@@ -1,5 +1,6 @@
 // Shorthand for the model's tests.
 import ./car { Landing }
+import ./controller { Table, table_of }
 import ./ids { CarId, FloorId }
 import ./plan { Door, NewCar, NewFloor, Plan }
 
@@ -32,3 +33,5 @@ fn add_car(edit plan: Plan, name: Str, landings: [Landing]) {
 pub fn mezzanine() -> NewFloor {
   NewFloor { label: "M", height_mm: 3000, doors: [Door { car: local, side: :rear }] }
 }
+
+pub fn table_in(plan: Plan, car: CarId) -> Table { table_of(plan, car) else panic("no such car") }

@@ -1,9 +1,9 @@
 // Compares random copies of the office with a plain list of storeys. The claims say what a copy
 // has, and this also says which copies are allowed.
 import ./car { Side }
-import ./controller { Destination, Table, table_of }
+import ./controller { Destination }
 import ./ids { CarId }
-import ./samples { express, local, office, rear }
+import ./samples { express, local, office, rear, table_in }
 
 // The office has floors 1 to 4, at levels -2, 0, 2 and 4. With so few, alterations often clash.
 type Id = Int where 1 <= it <= 5
@@ -121,8 +121,6 @@ fn panel(car: CarId, storeys: [Storey]) -> List<PanelButton> {
 fn repeats<T: Equal>(items: [T]) -> Bool {
   items.any(item => items.count(other => other == item) > 1)
 }
-
-fn table_in(plan: Plan, car: CarId) -> Table { table_of(plan, car) else panic("no such car") }
 
 // Follows each of the office's settings to the stop that its storey should now be.
 fn expect_table(tower: Plan, car: CarId, storeys: [Storey]) {
