@@ -64,16 +64,6 @@ pub fn is_saved(statement: sql.Statement) -> Bool {
   true
 }
 
-// Returns the items of `GET /work`, while the database can't find any plan. Reading those is what
-// would make it slow, and a statement takes none of a test's time.
-pub fn quick_work(client: TestClient) -> Text {
-  expect is_saved("alter table revision rename column plan to hidden")
-  page = client.get("/work")
-  expect is_saved("alter table revision rename column hidden to plan")
-  expect page.status() == 200
-  page.json_at("items")
-}
-
 // ## Cars and floors to send
 
 pub data SampleButton { number: Int, landing: Landing }
@@ -179,4 +169,38 @@ pub fn installed_building() -> Crew {
   crew = Crew(enter_building(floors, [car, car.named("B")]))
   crew.install_both_cars()
   crew
+}
+
+// ## The work
+
+// Returns the items of `GET /work`, while the database can't find any plan. Reading those is what
+// would make it slow, and a statement takes none of a test's time.
+pub fn quick_work(client: TestClient) -> Text {
+  expect is_saved("alter table revision rename column plan to hidden")
+  page = client.get("/work")
+  expect is_saved("alter table revision rename column hidden to plan")
+  expect page.status() == 200
+  page.json_at("items")
+}
+
+// Returns a status, with a report's number or a refusal's code.
+pub fn outcome(reply: Reply) -> Text {
+  if reply.status() == 201 { return "201 {reply.int_at("number")}" }
+  "{reply.status()} {reply.text_at("code")}"
+}
+
+// Returns a line for each car, such as "1 changed at 2, urgent".
+pub fn outline(work: Reply) -> List<Text> {
+  json.parse(work.body).at("cars").items().map(job => {
+    var line = "{job.at("car").int()} {job.at("status").text()}"
+    if job.at("installed").opt_int() is some(held) { line += " at {held}" }
+    if job.at("urgent").bool() { line += ", urgent" }
+    line
+  })
+}
+
+// Returns the items of `GET /work` when building 1 is the only one that's due.
+pub fn just_torni(revision: Int, due: Int, urgent: Int) -> Text {
+  building = json.object().put("id", 1).put("name", "Torni").put("revision", revision)
+  "[{building.put("cars_due", due).put("cars_urgent", urgent).finish()}]"
 }

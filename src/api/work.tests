@@ -1,11 +1,11 @@
 import keys
 import tasks
-import server/scenarios { TestClient, kill, start, wait }
-import server/test_db
+import server/scenarios { Reply, kill, start }
+import /src/model/samples { front }
 import /src/scenes {
-  Crew, building_with_a_car, car_a, column, enter_car, give_verdict, hire, installed_building,
-  is_saved, mezzanine, open_connections, quick_work, send_report, submit_draft, test_keys,
-  with_server,
+  Crew, building_with_a_car, car_a, car_serving, column, enter_car, give_verdict, hire,
+  installed_building, just_torni, mezzanine, open_connections, outcome, outline, quick_work,
+  send_report, submit_draft, test_keys, two_floor_building, with_server,
 }
 
 with scenarios
@@ -45,149 +45,164 @@ test "each car's work is what the tables show since the revision that it holds" 
   })
 }
 
-test "all work comes in full pages, however the buildings that are due are spread" {
+fn Crew.work(self) -> Reply { @installer.get(path) }
+fn Crew.all_work(self) -> Text { quick_work(@installer) }
+fn Crew.report(self, body: Str) -> Text { outcome(send_report(@installer, body)) }
+
+test "a car that's entered again without its controller's emergency return is urgent" {
   with_server(() => {
-    aino = building_with_a_car()
-    (riitta, ilkka) = (hire("Riitta", "reviewer"), hire("Ilkka", "installer"))
-    for _ in 2..=10 { _ = aino.post("/buildings/1/copies", `{"name":"Twin"}`) }
-    expect aino.delete("/buildings/5/cars/1").status() == 200
-    for id in 1..=10 {
-      _ = aino.post("/buildings/{id}/revisions", `{}`)
-      if id != 4 {
-        _ = riitta.post("/buildings/{id}/revisions/1/review", `{"verdict":"approve"}`)
-      }
-    }
+    crew = installed_building()
+    expect crew.engineer.delete("/buildings/1/cars/1").status() == 200
+    without_the_lobby = car_serving([front(3), front(4)], emergency_return: front(3))
+    expect enter_car(crew.engineer, without_the_lobby.named("a")).int_at("id") == 3
+    crew.approve_draft()
+    expect outline(crew.work()) == ["1 removed at 1, urgent", "2 unchanged at 1", "3 added"]
+    expect crew.all_work() == just_torni(2, due: 2, urgent: 1)
 
-    for id in [1, 3, 7, 10] {
-      _ = ilkka.post("/buildings/{id}/installations", `{"revision":1,"cars":[{"car":1}]}`)
-    }
+    lobby = "/buildings/1/cars/3/landings/2/front"
+    calm: List<Text> = ["1 removed at 1", "2 unchanged at 1", "3 added"]
+    expect crew.engineer.put(lobby, "").status() == 200
+    crew.approve_draft()
+    expect outline(crew.work()) == calm and crew.all_work() == just_torni(3, due: 2, urgent: 0)
 
-    // These are approved again, and still aren't due.
-    for id in [3, 10] {
-      _ = aino.post("/buildings/{id}/revisions", `{}`)
-      _ = riitta.post("/buildings/{id}/revisions/2/review", `{"verdict":"approve"}`)
-    }
-
-    due = [2, 6, 8, 9]
-    for limit in 1..=5 {
-      var after = ""
-      for expected in due.chunks(limit) {
-        page = ilkka.get("/work?limit={limit}&after={after}")
-        expect column<Int>(page, "items", "id") == expected
-        expect page.contains("next") == not expected.has(9)
-        if page.contains("next") { after = page.text_at("next") }
-      }
-    }
-
-    expect ilkka.get("/work?after=nonsense").status() == 400
+    expect crew.engineer.delete(lobby).status() == 200
+    expect crew.engineer.patch("/buildings/1/cars/3", `{"name":"C"}`).status() == 200
+    crew.approve_draft()
+    expect outline(crew.work()) == calm and crew.all_work() == just_torni(4, due: 2, urgent: 0)
   })
 }
 
-test "a report that races an approval doesn't hide the work that the approval brings" {
-  set_time_limit(2m)
-  with_server(() => {
-    aino = building_with_a_car()
-    (riitta, ilkka) = (hire("Riitta", "reviewer"), hire("Ilkka", "installer"))
-    _ = give_verdict(riitta, submit_draft(aino), "approve")
-    _ = aino.post("/buildings/1/floors", mezzanine)
-    (pending, head_start) = (submit_draft(aino), each(0..5))
-    open_connections()
-    (reported, approved) = tasks.all(
-      () => send_report(ilkka, `{"revision":1,"cars":[{"car":1}]}`),
-      () => {
-        for _ in 0..head_start { _ = riitta.get("/buildings") }
-        give_verdict(riitta, pending, "approve")
-      },
-    )
+// ## One building's controllers, from their first visit to a restart
 
-    expect reported.status() == 201 and approved.status() == 200
-    expect quick_work(ilkka)
-      == `[{"id":1,"name":"Torni","revision":2,"cars_due":1,"cars_urgent":0}]`
-  })
+// Each part goes on from the last.
+fn Crew.make_the_first_visit(self) {
+  expect outcome(@work()) == "404 nothing_approved" and @all_work() == "[]"
+
+  @approve_draft()
+  expect outline(@work()) == ["1 added", "2 added"] and not @work().contains("installed")
+  expect @all_work() == just_torni(1, due: 2, urgent: 0)
+
+  both = `{"revision":1,"cars":[{"car":1},{"car":2}]}`
+  expect send_report(@engineer, both).status() == 403
+  expect @report(both) == "201 1"
+  expect outline(@work()) == ["1 unchanged at 1", "2 unchanged at 1"] and @all_work() == "[]"
 }
 
-test "reports and an approval that arrive at once are all counted, whichever is first" {
-  set_time_limit(2m)
-  with_server(() => {
-    Crew { engineer, reviewer, installer } = installed_building()
-    installers = [installer, hire("Iida", "installer")]
-    _ = engineer.patch("/buildings/1/floors", `{"floors":[{"id":2,"label":"Aula"}]}`)
-    _ = give_verdict(reviewer, submit_draft(engineer), "approve")
-    (pending, lead) = (submit_draft(engineer), each(-4..=8))
-    open_connections()
-    statuses = tasks.map_index(3, n => {
-      if n == 0 {
-        wait(20ms * max(lead, 0))
-        give_verdict(reviewer, pending, "approve").status()
-      } else {
-        wait(20ms * max(-lead, 0))
-        visit = `{"revision":2,"cars":[{"car":N,"from":1}]}`.replace("N", "{n}")
-        send_report(installers[n - 1], visit).status()
-      }
-    })
+fn Crew.skip_a_revision(self) {
+  _ = @engineer.post("/buildings/1/floors", mezzanine)
+  @approve_draft()
+  _ = @engineer.patch("/buildings/1/cars/2", `{"parking_floor":2}`)
+  @approve_draft()
+  expect @installer.get("/buildings/1/tables").text_at("cars.0.status") == "unchanged"
 
-    expect statuses == [200, 201, 201] and quick_work(installer) == "[]"
-  })
+  work = @work()
+  expect work.int_at("revision") == 3 and outline(work) == ["1 changed at 1", "2 changed at 1"]
+  expect work.json_at("cars.0.differences")
+    == `{"stops":[`
+      + `{"after":{"number":2,"floor":3,"label":"M","height_mm":3000,"front":false,"rear":true}},`
+      + `{"before":{"number":2,"floor":2,"label":"2","height_mm":6000,"front":true,"rear":false},`
+      + `"after":{"number":3,"floor":2,"label":"2","height_mm":6000,"front":true,"rear":false}}],`
+      + `"buttons":[`
+      + `{"before":{"number":2,"destination":{"stop":2,"floor":2,"label":"2","side":"front"}},`
+      + `"after":{"number":2,"destination":{"stop":3,"floor":2,"label":"2","side":"front"}}}]}`
+  expect work.json_at("cars.1.differences")
+    == `{"stops":[],"buttons":[],"parking":{"after":{"stop":2,"floor":2,"label":"2"}}}`
 }
 
-test "all work stays quick after an approval that needs no visit, and after one that does" {
-  with_server(() => {
-    Crew { engineer, reviewer, installer } = installed_building()
-    expect quick_work(installer) == "[]"
-    _ = give_verdict(reviewer, submit_draft(engineer), "approve")
-    expect quick_work(installer) == "[]"
+fn Crew.use_stale_sheets(self) {
+  expect @report(`{"revision":2,"cars":[{"car":1,"from":1}]}`) == "201 2"
+  expect outline(@work()) == ["1 unchanged at 2", "2 changed at 1"]
+  expect @all_work() == just_torni(3, due: 1, urgent: 0)
 
-    _ = engineer.patch("/buildings/1/floors", `{"floors":[{"id":2,"label":"Aula"}]}`)
-    _ = give_verdict(reviewer, submit_draft(engineer), "approve")
-    expect quick_work(installer)
-      == `[{"id":1,"name":"Torni","revision":3,"cars_due":2,"cars_urgent":0}]`
-  })
+  expect @report(`{"revision":3,"cars":[{"car":2,"from":1},{"car":1,"from":1}]}`)
+    == "409 stale_sheet"
+  expect outline(@work()) == ["1 unchanged at 2", "2 changed at 1"]
+  expect @report(`{"revision":3,"cars":[{"car":2}]}`) == "409 stale_sheet"
+  expect @report(`{"revision":99,"cars":[]}`) == "400 no_cars"
 }
 
-// An older release approves without counting, and counts a report by its own rules.
-test "what an older release saves beside this one is counted, and is quick after a restart" {
-  with_server(() => {
-    Crew { engineer, installer, .. } = installed_building()
-    _ = engineer.patch("/buildings/1/floors", `{"floors":[{"id":2,"label":"Aula"}]}`)
-    _ = submit_draft(engineer)
-    expect is_saved("update revision set status = 'approved', reviewer_id = 3 where number = 2")
-    expect_due_across_a_restart(installer, cars: 2)
+fn Crew.leave_a_revision_pending(self) {
+  before = @work().body
+  _ = @engineer.patch("/buildings/1/cars/1", `{"emergency_return":{"floor":3,"side":"rear"}}`)
+  _ = @engineer.delete("/buildings/1/cars/1/landings/1/front")
+  _ = @engineer.delete("/buildings/1/cars/2")
+  _ = enter_car(@engineer, car_serving([front(1)], emergency_return: front(1)).named("C"))
+  expect submit_draft(@engineer) == 4 and @work().body == before
 
-    expect is_saved("""
-      with report as (
-        insert into installation (building_id, number, revision, note, installer_id)
-        values (1, 2, 2, '', 4)
-      ), car as (insert into installed_car values (1, 2, 0, 1, 1, 2))
-      update tally set cars_due = 0
-      """)
-    expect_due_across_a_restart(installer, cars: 1)
-  })
+  expect @report(`{"revision":4,"cars":[{"car":1,"from":2}]}`) == "404 not_approved"
+  expect @report(`{"revision":99,"cars":[{"car":1,"from":2}]}`) == "404 not_approved"
+  expect @report(`{"revision":3,"cars":[{"car":3}]}`) == "404 unknown_car"
 }
 
-fn expect_due_across_a_restart(client: TestClient, cars: Int) {
-  page = client.get("/work")
-  expect page.int_at("items.0.revision") == 2 and page.int_at("items.0.cars_due") == cars
+fn Crew.empty_a_removed_car(self) {
+  _ = give_verdict(@reviewer, 4, "approve")
+  due = outline(@work())
+  expect due == ["1 changed at 2, urgent", "2 removed at 1", "3 added"]
+  expect @all_work() == just_torni(4, due: 3, urgent: 1)
+
+  @approve_draft()
+  expect @installer.get("/buildings/1/tables?car=2").status() == 404 and outline(@work()) == due
+
+  expect @report(`{"revision":5,"cars":[{"car":2,"from":1}]}`) == "201 3"
+  expect outline(@work()) == ["1 changed at 2, urgent", "3 added"]
+  expect @installer.get("/buildings/1/work?car=2").status() == 404
+  expect @report(`{"revision":5,"cars":[{"car":2,"from":5}]}`) == "404 unknown_car"
+  expect @report(`{"revision":1,"cars":[{"car":2,"from":5}]}`) == "409 stale_sheet"
+}
+
+fn Crew.race_and_go_back(self) {
+  rivals = [@installer, hire("Iida", "installer")]
+  open_connections()
+  outcomes = tasks.map_index(2, n => {
+    outcome(send_report(rivals[n], `{"revision":5,"cars":[{"car":1,"from":2}]}`))
+  })
+
+  expect outcomes.sorted() == ["201 4", "409 stale_sheet"]
+  expect outline(@work()) == ["1 unchanged at 5", "3 added"]
+
+  retrying = @installer.with_header("idempotency-key", "back")
+  back = `{"revision":1,"cars":[{"car":1,"from":5}],"note":"Put back"}`
+  for _ in 0..2 { expect outcome(send_report(retrying, back)) == "201 5" }
+  expect outline(@work()) == ["1 changed at 1, urgent", "3 added"]
+
+  log = @installer.get("/buildings/1/installations?car=1")
+  expect column<Int>(log, "items", "number") == [5, 4, 2, 1]
+}
+
+fn Crew.copy_and_restart(self) {
+  (work, log) = (@work().body, @installer.get("/buildings/1/installations").body)
+  _ = @engineer.post("/buildings/1/copies", `{"name":"Twin"}`)
+  _ = @engineer.post("/buildings/2/revisions", `{}`)
+  _ = @reviewer.post("/buildings/2/revisions/1/review", `{"verdict":"approve"}`)
+  expect @installer.get("/buildings/2/installations").json_at("items") == "[]"
+  expect outline(@installer.get("/buildings/2/work")) == ["1 added", "3 added"]
+
+  both = `{"revision":1,"cars":[{"car":1},{"car":3}]}`
+  expect outcome(@installer.post("/buildings/2/installations", both)) == "201 1"
+  expect @work().body == work and @installer.get("/buildings/1/installations").body == log
 
   kill()
   start([])
-  expect quick_work(client) == page.json_at("items")
+  expect @all_work() == just_torni(5, due: 2, urgent: 1)
 }
 
-test "a building whose plan is damaged doesn't stop the server from starting and counting others" {
-  with_server(() => {
-    Crew { engineer, reviewer, installer } = installed_building()
-    _ = engineer.post("/buildings/1/copies", `{"name":"Twin"}`)
-    _ = engineer.post("/buildings/2/revisions", `{}`)
-    _ = reviewer.post("/buildings/2/revisions/1/review", `{"verdict":"approve"}`)
-    expect is_saved("delete from tally")
-    expect is_saved("""
-      insert into revision (building_id, number, plan, note, status, engineer_id, reviewer_id)
-      values (1, 2, '[]', '', 'approved', 2, 3)
-      """)
+fn Crew.refill_a_removed_car(self) {
+  expect @report(`{"revision":3,"cars":[{"car":2}]}`) == "201 6"
+  expect outline(@work()) == ["1 changed at 1, urgent", "2 removed at 3", "3 added"]
+  expect @all_work() == just_torni(5, due: 3, urgent: 1)
+}
 
-    kill()
-    start([])
-    expect installer.get("/buildings/2/work").status() == 200
-    expect test_db.rows("select building_id, cars_due from tally") == [["2", "2"]]
+test "the work follows what installers report, however many revisions they skip" {
+  set_time_limit(2m)
+  with_server(() => {
+    crew = two_floor_building()
+    crew.make_the_first_visit()
+    crew.skip_a_revision()
+    crew.use_stale_sheets()
+    crew.leave_a_revision_pending()
+    crew.empty_a_removed_car()
+    crew.race_and_go_back()
+    crew.copy_and_restart()
+    crew.refill_a_removed_car()
   })
 }
