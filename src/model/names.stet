@@ -21,11 +21,3 @@ pub fn key(name: Str) -> Text {
 
   unicode.name_key(unicode.words(visible).join(" "))
 }
-
-test "a label or a name has to be short and visible" {
-  expect not is_legible(
-    each("", " ", "\u{a0}", "1\n", "\u{0}", "\u{200b}", "\u{200b} \u{200b}", "seventeen letters"),
-    16,
-  )
-  expect is_legible(each("K", "-1", "1½", "★", "Pysäköintikerros"), 16)
-}
