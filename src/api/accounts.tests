@@ -1,7 +1,7 @@
 import keys
 import tasks
 import server/scenarios { anonymous, wait }
-import /src/scenes { admin, hire, open_connections, test_keys, with_server }
+import /src/scenes { admin, hire, open_connections, test_keys, with_server, with_token }
 
 with scenarios
 with Keys, keys.KeyChecks = test_keys()
@@ -36,6 +36,17 @@ test "a token stops working once it's replaced or revoked" {
     expect admin().delete("/accounts/3/token").status() == 204
     expect aino.get("/accounts").status() == 401 and eero.get("/accounts").status() == 401
     expect admin().post("/accounts/1/token", "").status() == 404
+  })
+}
+
+test "asking for a token again under the same key replaces the first" {
+  with_server(() => {
+    _ = hire("Aino", "engineer")
+    retrying = admin().with_header("idempotency-key", "token")
+    replies = List.filled_by(2, _ => retrying.post("/accounts/2/token", ""))
+    expect replies.map(reply => reply.status()) == [201, 201]
+    holders = replies.map(reply => with_token("Aino", reply.text_at("token")))
+    expect holders.map(aino => aino.get("/buildings").status()) == [401, 200]
   })
 }
 

@@ -3,8 +3,8 @@ import tasks
 import server/scenarios { Reply, TestClient }
 import /src/model/samples { front, rear }
 import /src/scenes {
-  SampleCar, building_with_a_car, building_with_floors, car_a, enter_car, hire, mezzanine,
-  open_connections, test_keys, with_server,
+  SampleButton, SampleCar, building_with_a_car, building_with_floors, car_a, enter_car, hire,
+  installed_building, mezzanine, open_connections, outcome, test_keys, with_server,
 }
 
 with scenarios
@@ -113,6 +113,50 @@ test "a request that's refused partway saves nothing" {
     expect aino.patch(path, `{"name":"B","parking_floor":9}`).status() == 409
     expect aino.patch(path, `{}`).text_at("code") == "empty_update"
     expect aino.patch(path, `{"name":" "}`).text_at("field") == "name"
+    expect draft(aino).body == before
+  })
+}
+
+test "an update is refused for its name, then its emergency return, and then its parking floor" {
+  with_server(() => {
+    aino = installed_building().engineer
+    before = draft(aino).body
+    unserved = `"emergency_return":{"floor":1,"side":"rear"}`
+    for (fields, expected) in [
+      (`"name":"a",` + unserved, "409 name_taken"),
+      (`"name":"C",` + unserved, "409 landing_not_served"),
+      (`"name":"C"`, "409 floor_not_served"),
+    ] {
+      body = `{"parking_floor":9,` + fields + "}"
+      expect outcome(aino.patch("/buildings/1/cars/2", body)) == expected
+    }
+
+    expect draft(aino).body == before
+  })
+}
+
+test "a new car is refused for a repeated button, its name, a door and its return, in that order" {
+  with_server(() => {
+    aino = installed_building().engineer
+    before = draft(aino).body
+    button = SampleButton { number: 1, landing: front(1) }
+    var car = SampleCar {
+      name: "a",
+      landings: [front(1), front(9)],
+      buttons: [button, button],
+      emergency_return: front(2),
+    }
+
+    for building in [1, 9] {
+      expect outcome(aino.post("/buildings/{building}/cars", car.body())) == "400 button_repeated"
+    }
+
+    car.buttons = [button]
+    expect outcome(enter_car(aino, car)) == "409 name_taken"
+    car.name = "C"
+    expect outcome(enter_car(aino, car)) == "404 unknown_floor"
+    car.landings = [front(1)]
+    expect outcome(enter_car(aino, car)) == "409 landing_not_served"
     expect draft(aino).body == before
   })
 }

@@ -3,8 +3,8 @@ import tasks
 import server/scenarios { Reply, TestClient, kill, start }
 import /src/model/controller { Button }
 import /src/scenes {
-  Crew, building_with_a_car, building_with_floors, hire, installed_building, open_connections, roof,
-  test_keys, two_floor_building, with_server,
+  Crew, building_with_a_car, building_with_floors, hire, installed_building, open_connections,
+  outcome, roof, test_keys, two_floor_building, with_server,
 }
 import ./plan_view { PlanView }
 
@@ -46,6 +46,21 @@ test "a refused edit says why, and saves nothing" {
     passing = `{"floors":[{"id":1,"label":"P"},{"id":2,"height_mm":7000}]}`
     expect aino.patch(path, passing).text_at("code") == "floors_reordered"
     expect labels(aino) == "K 1 2"
+  })
+}
+
+test "an edit that changes nothing is accepted, and affects no car" {
+  with_server(() => {
+    aino = installed_building().engineer
+    draft = aino.get("/buildings/1/draft").body
+    for reply in [
+      aino.patch(path, `{"floors":[]}`),
+      aino.put("/buildings/1/cars/1/landings/1/front", ""),
+    ] {
+      expect reply.status() == 200 and reply.body == `{"cars":[]}`
+    }
+
+    expect aino.get("/buildings/1/draft").body == draft
   })
 }
 
@@ -129,6 +144,16 @@ test "a retry gets the first reply, even if that was lost" {
     _ = simulate(only: [:lost_reply], () => aino.post(path, `{"label":"M","height_mm":3000}`))
     expect aino.post(path, `{"label":"M","height_mm":3000}`).int_at("id") == 4
     expect labels(aino) == "K 1 M 2"
+  })
+}
+
+test "a key can't be used again for another floor" {
+  with_server(() => {
+    aino = installed_building().engineer.with_header("idempotency-key", "once")
+    first = aino.post(path, `{"label":"4","height_mm":12000}`)
+    expect first.status() == 201 and first.int_at("id") == 5
+    expect outcome(aino.post(path, `{"label":"5","height_mm":16000}`)) == "409 key_reused"
+    expect labels(aino) == "-1 1 2 3 4"
   })
 }
 

@@ -2,8 +2,8 @@ import keys
 import tasks
 import server/scenarios { TestClient }
 import /src/scenes {
-  building_with_a_car, give_verdict, hire, is_saved, open_connections, submit_draft, test_keys,
-  with_server,
+  Crew, building_with_a_car, give_verdict, hire, installed_building, is_saved, open_connections,
+  submit_draft, test_keys, with_server,
 }
 
 with scenarios
@@ -45,6 +45,26 @@ test "a verdict is final, and a new revision supersedes one that has none" {
 
     expect give_verdict(aino, 4, "approve").status() == 403
     expect statuses(aino) == [:approved, :rejected, :superseded, :pending]
+  })
+}
+
+test "a rejected revision can be copied, and is listed in pages with the rest, newest first" {
+  with_server(() => {
+    Crew { engineer, reviewer, .. } = installed_building()
+    _ = give_verdict(reviewer, submit_draft(engineer), "reject")
+    copied = engineer.post("/buildings/1/copies", `{"name":"B","revision":2}`)
+    expect copied.status() == 201 and copied.body == `{"id":2,"cars":[]}`
+
+    path = "/buildings/1/revisions"
+    first = engineer.get("{path}?limit=1")
+    second = engineer.get("{path}?limit=1&after={first.text_at("next")}")
+    for (page, number, status) in [(first, 2, "rejected"), (second, 1, "approved")] {
+      expect page.int_at("items.size") == 1 and page.int_at("items.0.number") == number
+      expect page.text_at("items.0.status") == status
+    }
+
+    expect not second.contains("next")
+    for limit in [0, 101] { expect engineer.get("{path}?limit={limit}").status() == 400 }
   })
 }
 
