@@ -189,14 +189,9 @@ pub fn approved_revisions() -> sql.Rows<Revisions> {
   Revisions.rows().where("status = 'approved'").read_only()
 }
 
-// Makes a building's reports and approvals take turns until the commit. It locks the first approved
-// revision, which stays the first, and not the building, so that reports and edits don't wait for
-// each other. Find or approve a revision before calling this, or there may be nothing to lock.
-pub fn lock_work(edit tx: Tx, building: Int) {
-  _ = row.required(tx.one<Int>("""
-    select number from {Revisions.rows()} where building_id = {building} and status = 'approved'
-    order by number limit 1 for no key update
-    """))
+// Rows that can only be read can't be locked. package.stet keeps these to the work's lock.
+pub fn approved_revisions_to_lock() -> sql.Writable<Revisions, sql.Everyone> {
+  Revisions.rows().where("status = 'approved'")
 }
 
 pub type Installations {}

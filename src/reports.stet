@@ -6,49 +6,9 @@ import server/row
 import ./access { Installer }
 import ./history
 import ./model/ids { CarId }
-import ./model/report { Holdings, ReportedCar, transitions }
-import ./model/site { Installed, Site }
+import ./model/report { ReportedCar, transitions }
+import ./sites
 import ./tallies
-
-data Holding is Row { car: CarId, revision: Int }
-
-fn load_holdings(edit tx: Tx, building: Int) -> Holdings {
-  rows = tx.all<Holding>("""
-    select car, held_after as revision
-    from (
-      select distinct on (car) car, held_after from {access.installed_cars()}
-      where building_id = {building} order by car desc, number desc
-    ) newest
-    where held_after is not null
-    """)
-  Map.of(rows, held => (held.car, held.revision))
-}
-
-pub fn load_site(edit tx: Tx, building: Int) -> Site {
-  approved = access.approved_revisions()
-  latest = history.latest(edit tx, approved, building)
-    else fail error.new(404, "Building {building} has no approved revision.", "nothing_approved")
-
-  holdings = load_holdings(edit tx, building)
-  var behind = copy holdings
-  behind.retain((_, number) => number != latest.number)
-  older = history.excerpts(edit tx, approved, building, behind)
-
-  var controllers = Map<CarId, Installed>()
-  for car, number in holdings {
-    held = if number == latest.number {
-      latest
-    } else {
-      older.first_where(revision => revision.number == number)
-        else panic("a controller holds an approved revision")
-    }
-
-    controllers[car] = Installed.of(number, held.plan.value, car)
-      else panic("a controller holds a revision that has its car")
-  }
-
-  Site(latest.number, latest.plan.value, controllers)
-}
 
 data InstalledCar is Row {
   building_id: Int,
@@ -68,13 +28,13 @@ pub fn add(
   cars: [ReportedCar],
   note: Str,
 ) -> Int {
-  claim before load_holdings(_, of) { access.lock_work(building: of) returned _ }
+  claim before sites.load_holdings(_, of) { sites.lock(building: of) returned _ }
 
   approved = history.find(edit tx, access.approved_revisions(), building, revision)
     else fail error.new(404, "The building has no such approved revision.", "not_approved")
 
-  access.lock_work(edit tx, building)
-  held = load_holdings(edit tx, building)
+  sites.lock(edit tx, building)
+  held = sites.load_holdings(edit tx, building)
   made = transitions(held, revision, approved.plan.value, cars) catch refusal {
     fail refusal.error()
   }

@@ -3,15 +3,15 @@ import error
 import sql
 import server/db { Tx }
 import ./access { Tallies }
-import ./reports
+import ./sites
 
 // Call this after whatever changes a building's work. The lock makes an approval and a report take
 // turns, so the later one counts both.
 pub fn recount(edit tx: Tx, building: Int) {
-  claim before reports.load_site(_, of) { access.lock_work(building: of) returned _ }
+  claim before sites.load(_, of) { sites.lock(building: of) returned _ }
 
-  access.lock_work(edit tx, building)
-  site = reports.load_site(edit tx, building)
+  sites.lock(edit tx, building)
+  site = sites.load(edit tx, building)
   counts = site.counts()
   tx.execute("""
     insert into {access.tallies_to_save()} (building_id, revision, last_report, cars_due, cars_urgent)

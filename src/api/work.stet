@@ -10,7 +10,7 @@ import /src/access { Bearer }
 import /src/inputs { NoBody, Only, OnlyPaging }
 import /src/model/ids { CarId }
 import /src/model/site { Counts, Job }
-import /src/reports
+import /src/sites
 import /src/tallies
 
 pub fn add_routes(edit router: http.Router<Bearer>) {
@@ -30,7 +30,7 @@ fn show_work(
   wanted: Wanted,
 ) -> Work {
   claim if succeeds {
-    last reports.load_site returned found
+    last sites.load returned found
       and result.revision == found.revision
       and (every job in result.cars { found.calls_for(job) })
       and every car: CarId {
@@ -39,7 +39,7 @@ fn show_work(
       }
   }
 
-  site = reports.load_site(edit tx, building)
+  site = sites.load(edit tx, building)
   cars: List<Job> = match wanted.car {
     some(car) => [error.found(site.job(car))]
     none => site.jobs()
@@ -98,7 +98,7 @@ fn candidates(caller: SignedIn<Bearer>) -> sql.Rows<Candidate> {
 fn with_counts(edit tx: Tx, building: Candidate) -> DueBuilding {
   Counts { cars_due, cars_urgent } = match (building.cars_due, building.cars_urgent) {
     (some(due), some(urgent)) => Counts { cars_due: due, cars_urgent: urgent }
-    else => reports.load_site(edit tx, building.id).counts()
+    else => sites.load(edit tx, building.id).counts()
   }
 
   DueBuilding {
