@@ -15,7 +15,7 @@ import ./scenes {
 with scenarios
 with Keys, keys.KeyChecks = test_keys()
 
-test "all work comes in full pages, however the buildings that are due are spread" {
+test "all work comes in full pages, however the buildings that are due or uncounted are spread" {
   with_server(() => {
     aino = building_with_a_car()
     (riitta, ilkka) = (hire("Riitta", "reviewer"), hire("Ilkka", "installer"))
@@ -37,6 +37,9 @@ test "all work comes in full pages, however the buildings that are due are sprea
       _ = aino.post("/buildings/{id}/revisions", `{}`)
       _ = riitta.post("/buildings/{id}/revisions/2/review", `{"verdict":"approve"}`)
     }
+
+    uncounted: List<List<Int>> = [[], [1, 2, 3, 5, 6, 7, 8, 9, 10], [3, 6, 10]]
+    expect is_saved("delete from tally where building_id = any({each(uncounted)})")
 
     due = [2, 6, 8, 9]
     for limit in 1..=5 {
@@ -121,16 +124,34 @@ test "a building whose plan is damaged doesn't stop the server from starting and
     _ = engineer.post("/buildings/2/revisions", `{}`)
     _ = reviewer.post("/buildings/2/revisions/1/review", `{"verdict":"approve"}`)
     expect is_saved("delete from tally")
-    expect is_saved("""
-      insert into revision (building_id, number, plan, note, status, engineer_id, reviewer_id)
-      values (1, 2, '[]', '', 'approved', 2, 3)
-      """)
+    approve_a_damaged_plan(building: 1)
 
     kill()
     start([])
     expect installer.get("/buildings/2/work").status() == 200
     expect test_db.rows("select building_id, cars_due from tally") == [["2", "2"]]
   })
+}
+
+test "a building whose plan is damaged doesn't spoil the pages of work that end well before it" {
+  with_server(() => {
+    Crew { engineer, reviewer, installer } = installed_building()
+    for id in 2..=4 {
+      _ = engineer.post("/buildings/1/copies", `{"name":"Twin"}`)
+      _ = engineer.post("/buildings/{id}/revisions", `{}`)
+      _ = reviewer.post("/buildings/{id}/revisions/1/review", `{"verdict":"approve"}`)
+    }
+
+    approve_a_damaged_plan(building: 4)
+    expect column<Int>(installer.get("/work?limit=1"), "items", "id") == [2]
+  })
+}
+
+fn approve_a_damaged_plan(building: Int) {
+  expect is_saved("""
+    insert into revision (building_id, number, plan, note, status, engineer_id, reviewer_id)
+    values ({building}, 2, '[]', '', 'approved', 2, 3)
+    """)
 }
 
 // ## What older releases saved
