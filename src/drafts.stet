@@ -8,6 +8,7 @@ import ./access { Building, Engineer, Planner }
 import ./model/differences { Sheet, affected_sheets }
 import ./model/plan { Plan }
 import ./model/refusal { Refusal }
+import ./refusals
 
 data DraftRow is Row { id: Int, draft: json.AsText<Plan> }
 
@@ -33,7 +34,7 @@ pub fn change<T: Owned>(
 ) -> (T, List<Sheet>) {
   before = lock(edit tx, engineer, building)
   var after = copy before
-  outcome = apply(edit after) catch refusal { fail refusal.error(before) }
+  outcome = apply(edit after) catch refusal { fail refusals.to_error(refusal.explain(before)) }
   affected = affected_sheets(before, after)
 
   tx.must_change("""

@@ -2,13 +2,11 @@
 // NOTES.md has the rules, and README.md says what checks each of them.
 
 import cores
-import error
-import json
 import keys
 import settings
 import system
 import server/config
-import server/db { Db, Tx }
+import server/db { Db }
 import server/http
 import ./access { Bearer, Role }
 import ./api/accounts
@@ -22,7 +20,7 @@ import ./api/tables
 import ./api/work
 import ./database
 import ./drafts
-import ./model/refusal
+import ./refusals
 import ./reports
 import ./tallies
 
@@ -51,12 +49,6 @@ fn add_routes(edit router: http.Router<Bearer>) {
   installations.add_routes(edit router)
   work.add_routes(edit router)
   router.health("/healthz", () => true)
-}
-
-fn show_error(request: http.Request, failure: error.Error) -> http.Response {
-  words = refusal.words_of(failure) else return http.json_errors(request, failure)
-  body = json.object().put("error", words).put("code", failure.client_code())
-  http.json(failure.status, body.finish())
 }
 
 // HOSTS lists the names that the server answers to, and DATABASE_URL names the database.
@@ -90,7 +82,7 @@ pub fn main() {
         port,
         http_config,
         request => access.sign_in(request, admin_token),
-        show_error,
+        refusals.show_error,
         add_routes,
       )
     }

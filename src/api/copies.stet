@@ -14,6 +14,7 @@ import /src/model/ids { FloorId }
 import /src/model/names { Name }
 import /src/model/plan { NewFloor }
 import /src/model/tower { Alterations }
+import /src/refusals
 import ./edited { Edited }
 
 pub fn add_routes(edit router: http.Router<Bearer>) {
@@ -43,7 +44,10 @@ fn copy_tower(
     none => drafts.lock(edit tx, engineer, building)
   }
 
-  tower = new.alterations().applied_to(original) catch refusal { fail refusal.error(original) }
+  tower = new.alterations().applied_to(original) catch refusal {
+    fail refusals.to_error(refusal.explain(original))
+  }
+
   affected = affected_sheets(original, tower)
   Created(Edited(affected, drafts.add_building(edit tx, engineer, new.name, tower).id.value))
 }

@@ -24,9 +24,12 @@ pub type Refusal =
   | too_many_cars
   | name_taken(CarId)
 
+// What the engineer is told. The words may have labels and names in them.
+pub data Explanation { status: u16, words: Text, code: error.Sentence }
+
 // `saved` is the plan from before the edit or the copy, whose labels are those that the engineer
 // sees.
-pub fn Refusal.error(self, saved: Plan) -> error.Error {
+pub fn Refusal.explain(self, saved: Plan) -> Explanation {
   match self {
     :unknown_floor(floor) if saved.floors.has(floor) =>
       refuse(404, "The copy has already removed {floor_in(saved, floor)}.", "unknown_floor")
@@ -84,14 +87,6 @@ fn door_in(plan: Plan, landing: Landing) -> Text {
   "{landing.side} door at {floor_in(plan, landing.floor)}"
 }
 
-// An error's own message may be logged, and so can't have people's text in it. The words go beside
-// it.
-fn refuse(status: u16, words: Str, code: error.Sentence) -> error.Error {
-  error.with_sentence(error.new(status, code: code), `{words}`, [("words", words)])
-}
-
-// Returns none unless the error is a Refusal's.
-pub fn words_of(failure: error.Error) -> Text? {
-  (_, values) = try failure.sentence()
-  values.first_where(((name, _)) => name == "words")?.1
+fn refuse(status: u16, words: Str, code: error.Sentence) -> Explanation {
+  Explanation { status, words, code }
 }

@@ -29,7 +29,7 @@ fn expect_no_bare_ids(message: Str, plan: Plan) {
 
 test "no refusal of an edit gives an id that could be taken for a label" (refusal: Refusal) {
   plan = each(office(), Plan())
-  expect_no_bare_ids(words_of(refusal.error(plan)) else panic("it has no words"), plan)
+  expect_no_bare_ids(refusal.explain(plan).words, plan)
 }
 
 test "a refused report calls each id an id" (refusal: ReportRefusal) {

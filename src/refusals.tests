@@ -1,7 +1,6 @@
-import json
 import keys
 import server/scenarios { Reply }
-import /src/scenes { installed_building, send_report, test_keys, with_server }
+import ./scenes { installed_building, send_report, test_keys, with_server }
 
 with scenarios
 with Keys, keys.KeyChecks = test_keys()
