@@ -1,4 +1,5 @@
 // Reads the plans that were frozen as revisions.
+import error
 import json
 import sql { Row }
 import server/db { Tx }
@@ -13,6 +14,11 @@ pub fn latest(edit tx: Tx, revisions: sql.Rows<Revisions>, building: Int) -> Sna
   tx.one<Snapshot>(
     "select number, plan from {revisions} where building_id = {building} order by number desc limit 1"
   )
+}
+
+pub fn latest_approved(edit tx: Tx, building: Int) -> Snapshot {
+  latest(edit tx, access.approved_revisions(), building)
+    else fail error.new(404, "Building {building} has no approved revision.", "nothing_approved")
 }
 
 pub fn find(edit tx: Tx, revisions: sql.Rows<Revisions>, building: Int, number: Int) -> Snapshot? {

@@ -1,5 +1,4 @@
 // Reads a building's site, which is its latest approved plan and what its controllers hold.
-import error
 import sql { Row }
 import server/db { Tx }
 import server/row
@@ -34,14 +33,11 @@ pub fn load_holdings(edit tx: Tx, building: Int) -> Holdings {
 }
 
 pub fn load(edit tx: Tx, building: Int) -> Site {
-  approved = access.approved_revisions()
-  latest = history.latest(edit tx, approved, building)
-    else fail error.new(404, "Building {building} has no approved revision.", "nothing_approved")
-
+  latest = history.latest_approved(edit tx, building)
   holdings = load_holdings(edit tx, building)
   var behind = copy holdings
   behind.retain((_, number) => number != latest.number)
-  older = history.excerpts(edit tx, approved, building, behind)
+  older = history.excerpts(edit tx, access.approved_revisions(), building, behind)
 
   var controllers = Map<CarId, Installed>()
   for car, number in holdings {

@@ -11,17 +11,14 @@ import /src/inputs { NoBody, NoQuery, OnlyPaging }
 import /src/model/ids { CarId }
 import /src/model/report { ReportedCar }
 import /src/reports
+import ./remarks { ReportNote }
 
 pub fn add_routes(edit router: http.Router<Bearer>) {
   router.change("POST /buildings/:building/installations", report_visit)
   router.query("GET /buildings/:building/installations", list_reports)
 }
 
-// The database would refuse a NUL too, but only after the refusals that have to follow a 400.
-type Note = Text
-  where it.char_count() <= 2000 and not it.has(0), "must have at most 2,000 characters, and no NUL"
-
-data Visit is Json { revision: Int, cars: List<ReportedCar>, note: Note = "" }
+data Visit is Json { revision: Int, cars: List<ReportedCar>, note: ReportNote = "" }
 data Numbered is Json { number: Int }
 
 fn report_visit(

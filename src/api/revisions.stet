@@ -13,6 +13,7 @@ import /src/history
 import /src/inputs { NoBody, NoQuery, OnlyPaging }
 import /src/tallies
 import ./plan_view { PlanView }
+import ./remarks { Remark }
 
 pub fn add_routes(edit router: http.Router<Bearer>) {
   router.query("GET /buildings/:building/revisions", list_revisions)
@@ -23,8 +24,6 @@ pub fn add_routes(edit router: http.Router<Bearer>) {
 
 type Status = pending | approved | rejected | superseded
 Status is Row
-
-type Remark = Text where it.char_count() <= 2000
 
 data Revision is Json, Row {
   number: Int,

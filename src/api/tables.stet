@@ -33,8 +33,7 @@ fn approved_tables(
   building: Int,
   wanted: Wanted,
 ) -> Tables {
-  approved = history.latest(edit tx, access.approved_revisions(), building)
-    else fail error.new(404, "Building {building} has no approved revision.", "nothing_approved")
+  approved = history.latest_approved(edit tx, building)
   make_tables(edit tx, building, approved.number, approved.plan.value, wanted)
 }
 
