@@ -60,6 +60,28 @@ test "a route's own parameters are taken, even if they're empty, and so is an em
   })
 }
 
+test "a stray parameter is refused first, then a body, an id in the path and a parameter's value" {
+  with_server(() => {
+    aino = installed_building().engineer
+    for route in ["tables", "draft/tables", "revisions/1/tables", "work", "installations"] {
+      bad_id = "/buildings/x/{route}?car=x"
+      expect aino.call("GET", "{bad_id}&stray", "[]").text_at("field") == "stray"
+      expect aino.call("GET", bad_id, "[]").text_at("error") == "This route takes no body."
+      expect aino.get(bad_id).status() == 404
+
+      // A value is judged before the building is looked for.
+      expect aino.get("/buildings/9/{route}?car=x").text_at("field") == "car"
+    }
+
+    for route in ["revisions", "installations"] {
+      expect aino.get("/buildings/x/{route}?limit=0").status() == 404
+      expect aino.get("/buildings/9/{route}?limit=0").text_at("field") == "limit"
+    }
+
+    expect aino.get("/buildings/1/installations?limit=0&car=x").text_at("field") == "car"
+  })
+}
+
 // ## Bodies that are too large
 
 // This is the limit that README.md gives.
@@ -196,6 +218,24 @@ test "every route refuses each parameter but its own, by name" {
 
     for nameless in ["=1", "%ff=1", "%zz"] {
       expect caller.call(method, "{path}?{nameless}", "").status() == 400
+    }
+  })
+}
+
+test "no value of a route's own parameter makes it fail, and one of the wrong type is refused" {
+  set_time_limit(2m)
+  extremes: List<Text> = ["{Int.min_value()}", "{Int.max_value()}"]
+  numbers: List<Text> = extremes + ["", "-1", "0", "1", "2", "100", "101", "2147483648"]
+  others = ["9223372036854775808", "1.5", "x", "null", "%20", "%00", "%ff", "%27", "%F0%90%8D%88"]
+  for_every_route((caller, method, pattern) => {
+    path = with_sample_ids(pattern)
+    for name in parameters_of("{method} {pattern}") {
+      for value in numbers {
+        expect caller.get("{path}?{name}={value}").status() is 200 | 400 | 404
+      }
+
+      for value in others { expect caller.get("{path}?{name}={value}").status() == 400 }
+      expect caller.get("{path}?{name}=1&{name}=1").status() == 400
     }
   })
 }
