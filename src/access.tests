@@ -201,6 +201,7 @@ fn record_building(engineer: TestClient, path: Str) {
   expect engineer.post("{path}/cars", car_a.body()).status() == 201
   expect engineer.post("{path}/cars", goods.body()).status() == 201
   expect engineer.put("{path}/cars/1/buttons/4", top_rear).status() == 200
+  expect engineer.delete("{path}/cars/2/buttons/1").status() == 200
   expect engineer.patch("{path}/cars/1", `{"emergency_return":` + top_rear + `}`).status() == 200
   for side in ["front", "rear"] {
     expect engineer.put("{path}/cars/2/landings/1/{side}", "").status() == 200
@@ -208,6 +209,23 @@ fn record_building(engineer: TestClient, path: Str) {
   }
 
   expect engineer.post("{path}/copies", tower).status() == 201
+}
+
+// Made-up requests can't see what a `Query` holds, so this gives them an example of each parameter.
+fn record_queries(engineer: TestClient, path: Str) {
+  for tables in ["tables", "draft/tables", "revisions/3/tables"] {
+    expect engineer.get("{path}/{tables}?car=1&since=1").status() == 200
+  }
+
+  expect engineer.get("{path}/work?car=1").status() == 200
+  for (caller, first_page) in [
+    (admin(), "/accounts?limit=1"),
+    (engineer, "/buildings?limit=1"),
+    (engineer, "{path}/revisions?limit=1"),
+    (engineer, "{path}/installations?car=1&limit=1"),
+  ] {
+    expect caller.get("{first_page}&after={caller.get(first_page).text_at("next")}").status() == 200
+  }
 }
 
 fn set_up_team(name: Str) -> Customer {
@@ -239,6 +257,7 @@ fn set_up_team(name: Str) -> Customer {
   expect installer.get("/work?after={installer.get("/work?limit=1").text_at("next")}").status()
     == 200
 
+  record_queries(engineer, path)
   Customer {
     people: [engineer, reviewer, installer],
     staff: [admin()],

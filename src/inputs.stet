@@ -5,34 +5,51 @@ import error
 import json { Json }
 import url
 import server/http
+import server/owned
+import ./model/ids { CarId }
 
-// The query may have the fields of `Wanted`, and nothing else.
-pub type Only<Wanted> {}
-pub type NoQuery = Only<()>
+// The query may have the parameters of `Filter` and `Paging`, and no others. A stray one is refused
+// ahead of a bad body or path, so this is a handler's first input. Their values are judged after
+// those, by `filter` and then `paging`, so a handler calls these before it does anything else.
+pub type Query<Filter: http.Input, Paging: http.Input = NoFields> {
+  for_filter: http.Later<Filter>,
+  for_paging: http.Later<Paging>,
+}
 
-pub Only<Wanted: record of Any> is http.Input {
+pub type NoQuery = Query<NoFields>
+pub type ListQuery<Filter: http.Input = NoFields> = Query<Filter, owned.Wanted<100>>
+
+pub data NoFields is http.Query {}
+pub data ByCar is http.Query { car: CarId? = none }
+
+pub Query<Filter: http.Input + Parameters, Paging: http.Input + Parameters> is http.Input {
   source = :request
-  fn read(request: http.Request, _name: Str) -> Only<Wanted> {
-    check_query(request, names_of<Wanted>())
-    Only {}
+  fn read(request: http.Request, _name: Str) -> Query<Filter, Paging> {
+    check_query(request, Filter.names() + Paging.names())
+    sent = request.any_sent()
+    Query {
+      for_filter: sent.read<http.Later<Filter>>(),
+      for_paging: sent.read<http.Later<Paging>>(),
+    }
   }
 }
 
-// Like Only, but a list also takes `after` and `limit`.
-pub type OnlyPaging<Wanted = ()> {}
+pub fn Query.filter(self) -> Filter { @for_filter.read() }
+pub fn Query.paging(self) -> Paging { @for_paging.read() }
 
-pub OnlyPaging<Wanted: record of Any> is http.Input {
-  source = :request
-  fn read(request: http.Request, _name: Str) -> OnlyPaging<Wanted> {
-    check_query(request, names_of<Wanted>() + ["after", "limit"])
-    OnlyPaging {}
-  }
+pub trait Parameters { names() -> List<Text> uses nothing }
+
+// Its fields are private to the library.
+pub owned.Wanted<most> is Parameters {
+  fn names() -> List<Text> { ["after", "limit"] }
 }
 
-fn names_of<Wanted: record of Any>() -> List<Text> {
-  var names = List<Text>()
-  for part in Wanted { names.push(part.name) }
-  names
+every record of Any is Parameters {
+  fn names() -> List<Text> {
+    var names = List<Text>()
+    for part in Self { names.push(part.name) }
+    names
+  }
 }
 
 fn check_query(request: http.Request, allowed: [Text]) {

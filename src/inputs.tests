@@ -78,7 +78,9 @@ test "a stray parameter is refused first, then a body, an id in the path and a p
       expect aino.get("/buildings/9/{route}?limit=0").text_at("field") == "limit"
     }
 
-    expect aino.get("/buildings/1/installations?limit=0&car=x").text_at("field") == "car"
+    for paging in ["limit=0", "after=%ff"] {
+      expect aino.get("/buildings/1/installations?{paging}&car=x").text_at("field") == "car"
+    }
   })
 }
 
@@ -222,6 +224,7 @@ test "every route refuses each parameter but its own, by name" {
   })
 }
 
+// The generated requests in access.tests can't see what a `Query` holds, so this tries its values.
 test "no value of a route's own parameter makes it fail, and one of the wrong type is refused" {
   set_time_limit(2m)
   extremes: List<Text> = ["{Int.min_value()}", "{Int.max_value()}"]

@@ -4,11 +4,10 @@ import sql { Row }
 import server/auth
 import server/db { Page, Tx }
 import server/http { Created, Staff }
-import server/owned
 import server/row
 import server/verbs { Verbs }
 import /src/access { Admin, Bearer, Role }
-import /src/inputs { NoBody, NoQuery, OnlyPaging }
+import /src/inputs { ListQuery, NoBody, NoQuery }
 import /src/model/names { Name }
 
 pub fn add_routes(edit router: http.Router<Bearer>) {
@@ -24,13 +23,8 @@ data NewAccount is Json { name: Name, role: Role }
 data Added is Json, Row { id: Int }
 data Account is Json, Row { id: Int, name: Text, role: Role }
 
-fn list_accounts(
-  admin: Staff<Bearer>,
-  _: OnlyPaging,
-  _: NoBody,
-  paging: owned.Wanted<100>,
-) -> Page<Account> {
-  db.page<Account>(access.accounts(admin), "id", paging.page())
+fn list_accounts(admin: Staff<Bearer>, query: ListQuery, _: NoBody) -> Page<Account> {
+  db.page<Account>(access.accounts(admin), "id", query.paging().page())
 }
 
 fn add_account(admin: Admin, edit tx: Tx, _: NoQuery, new: NewAccount) -> Created<Added> {

@@ -1,11 +1,10 @@
 import json { Json }
 import server/db { Page, Tx }
 import server/http { Created, SignedIn }
-import server/owned
 import server/verbs { Verbs }
 import /src/access { Bearer, Building, Engineer, Planner }
 import /src/drafts
-import /src/inputs { NoBody, NoQuery, OnlyPaging }
+import /src/inputs { ListQuery, NoBody, NoQuery }
 import /src/model/names { Name }
 import /src/model/plan { Plan }
 import ./plan_view { PlanView }
@@ -19,13 +18,8 @@ pub fn add_routes(edit router: http.Router<Bearer>) {
 
 data Named is Json { name: Name }
 
-fn list_buildings(
-  caller: SignedIn<Bearer>,
-  _: OnlyPaging,
-  _: NoBody,
-  paging: owned.Wanted<100>,
-) -> Page<Building> {
-  db.page<Building>(access.buildings(caller), "id", paging.page())
+fn list_buildings(caller: SignedIn<Bearer>, query: ListQuery, _: NoBody) -> Page<Building> {
+  db.page<Building>(access.buildings(caller), "id", query.paging().page())
 }
 
 fn add_building(engineer: Engineer, edit tx: Tx, _: NoQuery, new: Named) -> Created<Building> {

@@ -4,11 +4,9 @@ import json { Json }
 import sql { Row }
 import server/db { Page, Tx }
 import server/http { Created, SignedIn }
-import server/owned
 import server/verbs { Verbs }
 import /src/access { Bearer, Installer }
-import /src/inputs { NoBody, NoQuery, OnlyPaging }
-import /src/model/ids { CarId }
+import /src/inputs { ByCar, ListQuery, NoBody, NoQuery }
 import /src/model/report { ReportedCar }
 import /src/reports
 import ./remarks { ReportNote }
@@ -36,8 +34,6 @@ fn report_visit(
   Created(Numbered { number })
 }
 
-data Wanted is http.Query { car: CarId? = none }
-
 data Report is Json, Row {
   number: Int,
   revision: Int,
@@ -50,12 +46,11 @@ data Report is Json, Row {
 fn list_reports(
   caller: SignedIn<Bearer>,
   edit tx: Tx,
-  _: OnlyPaging<Wanted>,
+  query: ListQuery<ByCar>,
   _: NoBody,
   building: Int,
-  wanted: Wanted,
-  paging: owned.Wanted<100>,
 ) -> Page<Report> {
+  (wanted, paging) = (query.filter(), query.paging())
   _ = error.found(tx.one<Int>("select id from {access.buildings(caller)} where id = {building}"))
   named = access.installed_cars().where("building_id = {building}")
   var log = access.installations().where("building_id = {building}")

@@ -2,6 +2,7 @@ import keys
 import tasks
 import server/scenarios { TestClient, wait }
 import server/test_db
+import /src/model/ids { CarId }
 import /src/scenes {
   building_with_a_car, car_a, column, enter_car, give_verdict, hire, is_saved, open_connections,
   send_report, submit_draft, test_keys, with_server,

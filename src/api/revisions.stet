@@ -4,13 +4,12 @@ import json { Json }
 import sql { Row }
 import server/db { Page, Tx }
 import server/http { Created }
-import server/owned
 import server/row
 import server/verbs { Verbs }
 import /src/access { Bearer, Engineer, Planner, Reviewer }
 import /src/drafts
 import /src/history
-import /src/inputs { NoBody, NoQuery, OnlyPaging }
+import /src/inputs { ListQuery, NoBody, NoQuery }
 import /src/tallies
 import ./plan_view { PlanView }
 import ./remarks { Remark }
@@ -39,11 +38,11 @@ data Revision is Json, Row {
 fn list_revisions(
   planner: Planner,
   edit tx: Tx,
-  _: OnlyPaging,
+  query: ListQuery,
   _: NoBody,
   building: Int,
-  paging: owned.Wanted<100>,
 ) -> Page<Revision> {
+  paging = query.paging()
   _ = error.found(tx.one<Int>("select id from {access.drafts(planner)} where id = {building}"))
   people = access.colleagues(planner)
   rows: sql.Rows<Revision> = """

@@ -7,7 +7,7 @@ import server/verbs { Verbs }
 import /src/access { Bearer, Planner }
 import /src/drafts
 import /src/history { Snapshot }
-import /src/inputs { NoBody, Only }
+import /src/inputs { NoBody, Query }
 import /src/model/controller { table_of }
 import /src/model/differences { Sheet, sheet_for, sheets }
 import /src/model/ids { CarId }
@@ -19,8 +19,8 @@ pub fn add_routes(edit router: http.Router<Bearer>) {
   router.query("GET /buildings/:building/draft/tables", draft_tables)
 }
 
-// `since` is for a controller that missed a revision, and still has an older table.
-data Wanted is http.Query { car: CarId? = none, since: Int? = none }
+// `since` is an older approved revision to compare with. What a controller needs is in the work.
+data Selection is http.Query { car: CarId? = none, since: Int? = none }
 
 // The draft has no `revision`. If nothing was approved earlier, there's no `compared_with`.
 data Tables is Json { revision: Int?, compared_with: Int?, cars: List<Sheet> }
@@ -28,11 +28,11 @@ data Tables is Json { revision: Int?, compared_with: Int?, cars: List<Sheet> }
 fn approved_tables(
   _: SignedIn<Bearer>,
   edit tx: Tx,
-  _: Only<Wanted>,
+  query: Query<Selection>,
   _: NoBody,
   building: Int,
-  wanted: Wanted,
 ) -> Tables {
+  wanted = query.filter()
   approved = history.latest_approved(edit tx, building)
   make_tables(edit tx, building, approved.number, approved.plan.value, wanted)
 }
@@ -40,12 +40,12 @@ fn approved_tables(
 fn revision_tables(
   planner: Planner,
   edit tx: Tx,
-  _: Only<Wanted>,
+  query: Query<Selection>,
   _: NoBody,
   building: Int,
   number: Int,
-  wanted: Wanted,
 ) -> Tables {
+  wanted = query.filter()
   revision = error.found(history.find(edit tx, access.revisions(planner), building, number))
   make_tables(edit tx, building, number, revision.plan.value, wanted)
 }
@@ -53,16 +53,22 @@ fn revision_tables(
 fn draft_tables(
   planner: Planner,
   edit tx: Tx,
-  _: Only<Wanted>,
+  query: Query<Selection>,
   _: NoBody,
   building: Int,
-  wanted: Wanted,
 ) -> Tables {
+  wanted = query.filter()
   draft = drafts.load(edit tx, planner, building)
   make_tables(edit tx, building, none, draft, wanted)
 }
 
-fn make_tables(edit tx: Tx, building: Int, revision: Int?, plan: Plan, wanted: Wanted) -> Tables {
+fn make_tables(
+  edit tx: Tx,
+  building: Int,
+  revision: Int?,
+  plan: Plan,
+  wanted: Selection,
+) -> Tables {
   claim if succeeds {
     last find_baseline returned found
       and result.revision == revision
@@ -83,7 +89,7 @@ fn make_tables(edit tx: Tx, building: Int, revision: Int?, plan: Plan, wanted: W
   Tables { revision, compared_with: baseline?.number, cars }
 }
 
-spec fn has_wanted_cars(reply: Tables, earlier: Plan, plan: Plan, wanted: Wanted) -> Bool {
+spec fn has_wanted_cars(reply: Tables, earlier: Plan, plan: Plan, wanted: Selection) -> Bool {
   reply.cars.all_distinct(sheet => sheet.car) and every car: CarId {
     (any sheet in reply.cars { sheet.car == car }) == match wanted.car {
       some(only) => car == only

@@ -3,10 +3,9 @@ import error
 import json { Json }
 import server/db { Page, Tx }
 import server/http { SignedIn }
-import server/owned
 import server/verbs { Verbs }
 import /src/access { Bearer }
-import /src/inputs { NoBody, Only, OnlyPaging }
+import /src/inputs { ByCar, ListQuery, NoBody, Query }
 import /src/model/ids { CarId }
 import /src/model/site { Job }
 import /src/sites
@@ -17,19 +16,18 @@ pub fn add_routes(edit router: http.Router<Bearer>) {
   router.query("GET /buildings/:building/work", show_work)
 }
 
-data Wanted is http.Query { car: CarId? = none }
 data Work is Json { revision: Int, cars: List<Job> }
 
 fn show_work(
   _: SignedIn<Bearer>,
   edit tx: Tx,
-  _: Only<Wanted>,
+  query: Query<ByCar>,
   _: NoBody,
   building: Int,
-  wanted: Wanted,
 ) -> Work {
   claim if succeeds {
-    last sites.load returned found
+    last Query<ByCar>.filter returned wanted
+      and last sites.load returned found
       and result.revision == found.revision
       and (every job in result.cars { found.calls_for(job) })
       and every car: CarId {
@@ -38,8 +36,9 @@ fn show_work(
       }
   }
 
+  asked = query.filter()
   site = sites.load(edit tx, building)
-  cars: List<Job> = match wanted.car {
+  cars: List<Job> = match asked.car {
     some(car) => [error.found(site.job(car))]
     none => site.jobs()
   }
@@ -50,9 +49,8 @@ fn show_work(
 fn list_work(
   caller: SignedIn<Bearer>,
   edit tx: Tx,
-  _: OnlyPaging,
+  query: ListQuery,
   _: NoBody,
-  paging: owned.Wanted<100>,
 ) -> Page<DueBuilding> {
-  tallies.due_buildings(edit tx, caller, paging.page())
+  tallies.due_buildings(edit tx, caller, query.paging().page())
 }
