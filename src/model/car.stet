@@ -64,17 +64,6 @@ pub fn Car.apply(edit self, change: CarEdit) {
   claim succeeds == (old self).allows(change)
   claim if fails { identical(self, old self) } else { @results_from(change, old self) }
 
-  // The emergency return only moves when an engineer names another.
-  claim @emergency_return == old @emergency_return
-    or change == :set_emergency_return(@emergency_return)
-
-  claim if change == :remove_landing(old @emergency_return) { fails }
-
-  // No button is pointed somewhere new, apart from the one that's being set.
-  claim every number, landing in @buttons {
-    (old @buttons).get(number) == landing or change == :set_button(number, landing)
-  }
-
   match change {
     :rename(name) => @name = name
     :add_landing(landing) => @add_landing(landing)

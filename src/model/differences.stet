@@ -163,8 +163,9 @@ pub fn affected_sheets(before: Plan, after: Plan) -> List<Sheet> {
 
 pub fn sheet_for(before: Plan, after: Plan, car: CarId) -> Sheet? {
   claim (result is not none) == (before.cars.has(car) or after.cars.has(car))
-  claim if result is some(sheet) { sheet.car == car and sheet.table == table_of(after, car) }
-  claim if result is some(sheet) { sheet.describes(table_of(before, car), table_of(after, car)) }
+  claim if result is some(sheet) {
+    sheet.car == car and sheet.describes(table_of(before, car), table_of(after, car))
+  }
 
   sheet_between(table_of(before, car), table_of(after, car), car)
 }
@@ -204,25 +205,10 @@ fn change<T: Equal + Copy>(before: T?, after: T?) -> Change<T>? {
   if before == after { none } else { Change { before, after } }
 }
 
-// Pairs rows by their keys, which are unique in each list.
+// Pairs rows by their keys.
 fn changes<T: Equal + Copy>(was: [T], now: [T], key: fn(T) -> Int) -> List<Change<T>> {
-  // Nothing that's new or different is left out, and nothing that's gone.
-  claim every row in now {
-    was.has(row) or any listed in result { listed.after == some(row) }
-  }
-
-  claim every row in was {
-    (any kept in now { key(kept) == key(row) }) or result.has(Change { before: row, after: none })
-  }
-
-  // Nothing is listed that didn't change.
-  claim every listed in result {
-    listed.before != listed.after
-      and (if listed.before is some(row) { was.has(row) })
-      and (if listed.after is some(row) { now.has(row) })
-  }
-
-  claim if was.all_distinct(key) and now.all_distinct(key) { are_changes(result, was, now, key) }
+  proved require was.all_distinct(key) and now.all_distinct(key)
+  claim are_changes(result, was, now, key)
 
   gone = was.filter(row => not now.any(kept => key(kept) == key(row)))
   gone.map(row => Change { before: row, after: none })

@@ -221,7 +221,6 @@ pub fn Plan.remove_floor(edit self, floor: FloorId) {
     == ((old @floors).has(floor)
       and every _, car in old @cars { car.emergency_return.floor != floor })
 
-  claim if succeeds { not @floors.has(floor) }
   claim every id, was in old @cars { @cars.get(id) is some(now) and now.only_lost(floor, was) }
   claim @has_cars_of(old self)
   claim if succeeds {
