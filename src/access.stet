@@ -118,13 +118,13 @@ pub Installer is verbs.Caller<Bearer> {
 }
 
 // Someone who may see work that isn't approved yet.
-pub check Planner { pub id: Int }
+pub check Planner {}
 
 pub Planner is verbs.Caller<Bearer> {
   checks = ["engineer_or_reviewer"]
   fn admit(take by: SignedIn<Bearer>, _: (), edit _: verbs.NoDatabase) -> Planner {
     check_role(by, [:engineer, :reviewer])
-    Planner { id: by.id.account }
+    Planner {}
   }
 }
 
@@ -175,6 +175,7 @@ pub type Revisions {}
 Revisions is tables.Shared { name = "revision" }
 
 pub fn revisions(_: Planner) -> sql.Rows<Revisions> { Revisions.rows().read_only() }
+pub fn revisions_to_copy(_: Engineer) -> sql.Rows<Revisions> { Revisions.rows().read_only() }
 
 pub fn revisions_to_submit(_: Engineer) -> sql.Writable<Revisions, sql.Everyone> {
   Revisions.rows()

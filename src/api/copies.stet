@@ -38,7 +38,7 @@ fn copy_tower(
   building: Int,
   new: NewTower,
 ) -> Created<Edited> {
-  revisions = access.revisions_to_submit(engineer).read_only()
+  revisions = access.revisions_to_copy(engineer)
   original = match new.revision {
     some(number) => error.found(history.find(edit tx, revisions, building, number)).plan.value
     none => drafts.lock(edit tx, engineer, building)

@@ -1,10 +1,10 @@
-// The reply to an edit, which shows the engineer everything that was renumbered or dropped.
+// The reply to an edit or a copy, which shows the engineer all that was renumbered or dropped.
 import json { Json }
 import server/row_ids
 import /src/model/differences { CarStatus, Differences, Sheet }
 import /src/model/ids { CarId }
 
-// `id` is that of the floor or the car that the edit added, if it added one.
+// `id` is that of what was added, if anything: a floor, a car, or for a copy the new building.
 pub data Edited { id: Int?, cars: List<AffectedCar> }
 pub data AffectedCar { car: CarId, status: CarStatus, differences: Differences }
 pub Edited is Json
