@@ -116,9 +116,9 @@ same goes for a copy's `insert_floors`.
 Floors' labels and cars' names can't repeat in a building. In comparing them, the hyphen, U+2010 to
 U+2015 and the minus sign U+2212 count as one character. Each is kept and shown as it was typed.
 
-A button or a parking floor that loses its landing is dropped, and isn't moved to a nearby floor. An
-edit or a copy replies with the `id` of what it added, if anything, and the differences of each car
-that it affected, including any such setting.
+A removed door takes its buttons with it, and a car's last door on a floor takes its parking there
+too. Neither is moved to a nearby floor. An edit or a copy replies with the `id` of what it added, if
+anything, and the differences of each car that it affected, including any setting that was dropped.
 
 ### Tables
 
